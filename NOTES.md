@@ -1,0 +1,12 @@
+# Notes
+## Open questions
+- **Is an item bad on its own?** The spec's promise needs a pool to fail exactly when it holds a bad item. Two changes that only break together, or a flaky test, can get a good item called bad. We take the spec at its word, so the last suspect of a failed pool is called bad without a test of its own. Should there be an option to confirm it, at one more test for each such item?
+
+## Rules that must always hold
+1. Every item that I submit gets exactly one verdict: none is lost, and none is judged twice.
+2. If my tests tell the truth, so does every verdict.
+3. An item is cleared only by a passing pool that contained it.
+4. Each verdict names tests that I reported, and those alone are enough to show it.
+5. An item that a split leaves uncertain goes back to the queue, with no verdict.
+6. No pool is empty or larger than my limit.
+7. A call that's refused changes nothing.
