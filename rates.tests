@@ -1,0 +1,17 @@
+import ./risk
+
+test "a class that has no verdicts is put at one in ten" { expect Rates.new().of("new") == 0.1 }
+
+test "a verdict moves the rate of its own class" {
+  var rates = Rates.new()
+  for _ in 0..5 { rates.record("docs", is_bad: false) }
+  for _ in 0..3 { rates.record("schema", is_bad: true) }
+  expect rates.of("docs") == 0.05 and rates.of("schema") == 0.4375 and rates.of("new") == 0.1
+  expect risk.is_risky(rates.of("schema"))
+}
+
+test "a rate is never certain" (verdicts: List<Bool>) {
+  var rates = Rates.new()
+  for is_bad in verdicts { rates.record("code", is_bad) }
+  expect 0.0 < rates.of("code") < 1.0
+}
