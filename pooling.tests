@@ -1,0 +1,75 @@
+fn planner_of(limit: PoolLimit, items: [Text]) -> Planner {
+  var planner = Planner.new(limit)
+  for item in items { planner.submit(item, "code") }
+  planner
+}
+
+// Tests one pool at a time until none is left, and returns them all, as in ["a b", "a"].
+fn Planner.test_all(edit self, bad: [Text]) -> List<Text> {
+  var pools = List<Text>()
+  while @next_pool() is some(pool) {
+    _ = @report(pool.number, if pool.items.any(item => bad.has(item)) { :failed } else { :passed })
+    pools.push(pool.items.join(" "))
+  }
+
+  pools
+}
+
+test "an empty planner has nothing to propose or to say" {
+  var planner = Planner.new(4)
+  expect planner.next_pool() is none
+  expect planner.verdict("a") is none and planner.reported(0) is none
+}
+
+test "a failed pool is halved until its bad item is found" {
+  var planner = planner_of(4, ["a", "b", "c", "d"])
+  expect planner.test_all(["d"]) == ["a b c d", "a b", "c"]
+  expect planner.verdict("a") == Verdict { item: "a", finding: :good, tests: [1] }
+  expect planner.verdict("d") == Verdict { item: "d", finding: :bad, tests: [0, 1, 2] }
+  expect planner.reported(1) == Test { items: ["a", "b"], outcome: :passed }
+}
+
+test "items that a split leaves uncertain go back ahead of later ones" {
+  var planner = planner_of(4, ["a", "b", "c", "d", "e", "f"])
+  expect planner.test_all(["b"]) == ["a b c d", "a b", "a", "c d e", "f"]
+}
+
+test "a limit of one tests every item alone" {
+  var planner = planner_of(1, ["a", "b"])
+  expect planner.test_all(["a"]) == ["a", "b"]
+}
+
+test "what's learned of a class changes the pools of its waiting items" {
+  var safe = planner_of(100, List.filled_by(200, n => "{n}"))
+  expect safe.test_all([]).map(pool => pool.words().count()) == [7, 16, 38, 91, 48]
+
+  names = List.filled_by(20, n => "{n}")
+  var risky = planner_of(100, names)
+  expect risky.test_all(names).last_items(17) == names.last_items(17)
+}
+
+test "a split goes by risk, and not by the number of items" {
+  var planner = planner_of(8, List.filled_by(200, n => "{n}"))
+  _ = planner.test_all([])
+
+  planner.submit("new", "unknown")
+  for item in ["a", "b", "c", "d", "e"] { planner.submit(item, "code") }
+  expect planner.test_all(["new"]) == ["new a b c d e", "new", "a b c d e"]
+}
+
+test "a refused call changes nothing" {
+  var planner = planner_of(2, ["a", "b", "c"]), untouched = planner_of(2, ["a", "b", "c"])
+  expect planner.report(0, :passed) fails :unknown_pool(0)
+  expect planner.submit("a", "other") fails :duplicate_item("a")
+  expect planner.test_all(["b"]) == untouched.test_all(["b"])
+
+  expect planner.submit("b", "code") fails :duplicate_item("b")
+  expect planner.report(0, :passed) fails :already_reported(0)
+  expect planner.rate("code") == untouched.rate("code") and planner.next_pool() is none
+}
+
+test "a refusal says what was wrong" {
+  expect "{Refusal.duplicate_item("a")}" == "item a has already been submitted"
+  expect "{Refusal.unknown_pool(7)}" == "pool 7 hasn't been proposed"
+  expect "{Refusal.already_reported(7)}" == "pool 7 has already been reported"
+}
