@@ -1,0 +1,125 @@
+// Checks the rules in NOTES.md as a user would, with several pools out at once, reports in any
+// order, and items that arrive in between.
+import random
+
+import pooling { Outcome, Planner, Pool, Test, Verdict }
+
+// A user of the package, who keeps their own record of all that has happened.
+type Lab {
+  planner: Planner,
+  limit: Int,
+  is_bad: Map<Text, Bool> = Map(),
+  // If the tests lie, a verdict may be wrong, but every other rule still has to hold.
+  has_lied: Bool = false,
+  running: List<Pool> = [],
+  reported: Map<Int, Test> = Map(),
+  verdicts: Map<Text, Verdict> = Map(),
+}
+
+fn Lab.new(limit: Int) -> Lab { Lab { planner: Planner.new(limit), limit } }
+
+fn Lab.submit(edit self, class: Str, is_bad: Bool) {
+  item = "item {@is_bad.size}"
+  @planner.submit(item, class)
+  @is_bad[item] = is_bad
+}
+
+fn Lab.start_test(edit self) {
+  pool = @planner.next_pool() else return
+  expect 1 <= pool.items.size <= @limit and Set.of(pool.items).size == pool.items.size
+  expect pool.number == @running.size + @reported.size
+  for item in pool.items {
+    expect @is_bad.has(item) and not @verdicts.has(item)
+    expect not @running.any(other => other.items.has(item))
+  }
+
+  @running.push(pool)
+}
+
+fn Lab.finish_test(edit self, pick: Int, lies: Bool = false) {
+  if @running.is_empty() { return }
+  pool = @running.remove(pick % @running.size)
+  outcome: Outcome = if pool.items.any(item => @is_bad[item]) != lies { :failed } else { :passed }
+  @has_lied = @has_lied or lies
+  @reported[pool.number] = Test { items: pool.items, outcome }
+
+  for verdict in @planner.report(pool.number, outcome) {
+    expect not @verdicts.has(verdict.item)
+    expect @has_lied or (verdict.finding == :bad) == @is_bad[verdict.item]
+    expect is_shown_by(verdict, verdict.tests.map(number => @reported[number]))
+    @verdicts[verdict.item] = verdict
+  }
+}
+
+fn is_shown_by(verdict: Verdict, tests: [Test]) -> Bool {
+  cleared = tests.filter(each => each.outcome == :passed).flat_map(each => each.items)
+  match verdict.finding {
+    :good => cleared.has(verdict.item)
+    :bad => tests.any(each => {
+      each.outcome == :failed and each.items.filter(item => not cleared.has(item)) == [verdict.item]
+    })
+  }
+}
+
+fn Lab.finish_everything(edit self) {
+  loop {
+    @start_test()
+    if @running.is_empty() { break }
+    @finish_test(0)
+  }
+
+  expect @verdicts.size == @is_bad.size
+  for item, verdict in @verdicts { expect @planner.verdict(item) == verdict }
+  for number, reported in @reported { expect @planner.reported(number) == reported }
+}
+
+test "every choice of bad items among eight is found, at every limit" {
+  for limit in 1..=8 {
+    for bad_bits in 0..256 {
+      var lab = Lab.new(limit)
+      for at in 0..8 {
+        lab.submit("class {at % 2}", is_bad: ((bad_bits >> at) & 1) == 1)
+      }
+
+      lab.finish_everything()
+    }
+  }
+}
+
+type Class = red | green | blue
+type SmallLimit = Int where 1 <= it <= 9
+type Step = submit(Class, Bool) | submit_five_good(Class) | start | finish(u8) | lie(u8)
+
+test "the rules hold for any order of calls" (limit: SmallLimit, steps: List<Step>) {
+  var lab = Lab.new(limit)
+  lab.submit("red", is_bad: false)
+  for step in steps {
+    match step {
+      :submit(class, is_bad) => lab.submit(class.name, is_bad)
+      :submit_five_good(class) => for _ in 0..5 { lab.submit(class.name, is_bad: false) }
+      :start => lab.start_test()
+      :finish(pick) => lab.finish_test(pick)
+      :lie(pick) => lab.finish_test(pick, lies: true)
+    }
+  }
+
+  lab.finish_everything()
+}
+
+test "the rules hold through a long day with eight testers" (seed: u32, are_tests_flaky: Bool) {
+  true_rates = [0.002, 0.02, 0.15, 0.6]
+  var rng = random.new(seed), lab = Lab.new(24)
+  for _ in 0..400 {
+    for _ in 0..rng.below(4) {
+      class = rng.below(true_rates.size)
+      lab.submit("class {class}", is_bad: rng.chance(true_rates[class]))
+    }
+
+    if lab.running.size < 8 { lab.start_test() }
+    if rng.chance(0.4) {
+      lab.finish_test(rng.below(8), lies: are_tests_flaky and rng.chance(0.1))
+    }
+  }
+
+  lab.finish_everything()
+}
