@@ -10,3 +10,6 @@
 5. An item that a split leaves uncertain goes back to the queue, with no verdict.
 6. No pool is empty or larger than my limit.
 7. A call that's refused changes nothing.
+
+## Other rules that a user would notice
+- When a class's count of bad verdicts reaches 32, both of its counts are halved.

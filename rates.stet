@@ -8,6 +8,11 @@
 const assumed_items = 5.0
 const assumed_bad = 0.5
 
+// Once a class has this many bad verdicts, both its counts are halved, so that a long past can't
+// hide a change in its rate. A rate's precision depends on the bad verdicts, so counting those
+// gives a safe class the long memory that it needs, and a risky one a short memory.
+const bad_verdicts_to_fade = 32
+
 // The verdicts that a class's rate is based on.
 pub data Tally { good: Int = 0, bad: Int = 0 }
 
@@ -25,4 +30,7 @@ pub fn Rates.of(self, class: Str) -> F64 { (@tallies.get(class) else Tally {}).r
 pub fn Rates.record(edit self, class: Str, is_bad: Bool) {
   edit tally = @tallies.get_or_insert(class, Tally {})
   if is_bad { tally.bad += 1 } else { tally.good += 1 }
+  if tally.bad >= bad_verdicts_to_fade {
+    tally = Tally { good: tally.good / 2, bad: tally.bad / 2 }
+  }
 }

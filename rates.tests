@@ -15,3 +15,23 @@ test "a rate is never certain" (verdicts: List<Bool>) {
   for is_bad in verdicts { rates.record("code", is_bad) }
   expect 0.0 < rates.of("code") < 1.0
 }
+
+test "a class that goes bad is isolated, however long it was good" {
+  var rates = Rates.new()
+  for _ in 0..1_000_000 { rates.record("code", is_bad: false) }
+  for _ in 0..300 { rates.record("code", is_bad: true) }
+  expect risk.is_risky(rates.of("code"))
+}
+
+test "a class that's mended is pooled again, however long it was bad" {
+  var rates = Rates.new()
+  for _ in 0..100_000 { rates.record("code", is_bad: true) }
+  for _ in 0..50 { rates.record("code", is_bad: false) }
+  expect not risk.is_risky(rates.of("code"))
+}
+
+test "fading leaves a steady rate where it is" {
+  var rates = Rates.new()
+  for n in 1..=10_000 { rates.record("code", is_bad: n % 20 == 0) }
+  expect 0.049 < rates.of("code") < 0.053
+}
