@@ -12,4 +12,4 @@
 7. A call that's refused changes nothing.
 
 ## Other rules that a user would notice
-- When a class's count of bad verdicts reaches 32, both of its counts are halved.
+- While a class's count of bad verdicts is 32 or more, each new verdict first halves both of its counts. That goes for a tally that was set by hand too.

@@ -11,11 +11,14 @@ import ./queue { Queue, Ticket }
 import ./rates { Rates }
 import ./risk
 
+pub type Count = rates.Count
+
 pub type Finding = ledger.Finding
 pub type Outcome = ledger.Outcome
 pub type Pool = ledger.Pool
 pub type PoolLimit = ledger.PoolLimit
 pub type Refusal = ledger.Refusal
+pub type Tally = rates.Tally
 pub type Test = ledger.Test
 pub type Verdict = ledger.Verdict
 
@@ -70,6 +73,15 @@ export fn Planner.reported(self, number: Int) -> Test? { @ledger.tests.get(numbe
 
 // The estimated chance that an item of this class is bad.
 export fn Planner.rate(self, class: Str) -> F64 { @rates.of(class) }
+
+// Returns the counts behind each class's rate, which you can save and give to a later planner.
+export fn Planner.tallies(self) -> Map<Text, Tally> { @rates.tallies }
+
+// Replaces the counts behind a class's rate, with saved ones or with what you know of the class.
+export fn Planner.set_tally(edit self, class: Str, tally: Tally) {
+  @rates.set(class, tally)
+  @queue.set_risk(class, @rate(class))
+}
 
 fn Planner.enqueue(edit self, item: Str) {
   ticket = @tickets[item]

@@ -57,6 +57,30 @@ test "a split goes by risk, and not by the number of items" {
   expect planner.test_all(["new"]) == ["new a b c d e", "new", "a b c d e"]
 }
 
+test "a tally applies to items that are already waiting" {
+  var planner = planner_of(4, ["a", "b", "c"])
+  planner.set_tally("code", Tally { good: 10, bad: 10 })
+  expect planner.test_all([]) == ["a", "b", "c"]
+}
+
+test "a later planner starts from an earlier one's tallies" {
+  var earlier = planner_of(4, ["a", "b", "c"]), later = Planner.new(4)
+  _ = earlier.test_all(["c"])
+  expect earlier.tallies() == Map<Text, Tally>.of_pairs([("code", Tally { good: 2, bad: 1 })])
+
+  for class, tally in earlier.tallies() { later.set_tally(class, tally) }
+  expect later.rate("code") == earlier.rate("code")
+}
+
+test "the largest and smallest tallies still lead to the right verdicts" {
+  var planner = planner_of(4, ["a", "b", "c", "d"])
+  planner.set_tally("code", Tally { good: each(0, Int.max_value()), bad: each(0, Int.max_value()) })
+  _ = planner.test_all(["c"])
+  for item in ["a", "b", "c", "d"] {
+    expect planner.verdict(item)?.finding == if item == "c" { Finding.bad } else { Finding.good }
+  }
+}
+
 test "a refused call changes nothing" {
   var planner = planner_of(2, ["a", "b", "c"]), untouched = planner_of(2, ["a", "b", "c"])
   expect planner.report(0, :passed) fails :unknown_pool(0)

@@ -14,7 +14,9 @@ const assumed_bad = 0.5
 const bad_verdicts_to_fade = 32
 
 // The verdicts that a class's rate is based on.
-pub data Tally { good: Int = 0, bad: Int = 0 }
+pub data Tally { good: Count = 0, bad: Count = 0 }
+
+pub type Count = Int where it >= 0
 
 // The estimated chance that the class's next item is bad.
 pub fn Tally.rate(self) -> F64 {
@@ -27,10 +29,15 @@ pub fn Rates.new() -> Rates { Rates {} }
 
 pub fn Rates.of(self, class: Str) -> F64 { (@tallies.get(class) else Tally {}).rate() }
 
+pub fn Rates.set(edit self, class: Str, tally: Tally) { @tallies[class] = tally }
+
 pub fn Rates.record(edit self, class: Str, is_bad: Bool) {
   edit tally = @tallies.get_or_insert(class, Tally {})
-  if is_bad { tally.bad += 1 } else { tally.good += 1 }
-  if tally.bad >= bad_verdicts_to_fade {
+
+  // A count that was set by hand may be at the top of its range, so this fades first.
+  if tally.bad >= bad_verdicts_to_fade or tally.good == Int.max_value() {
     tally = Tally { good: tally.good / 2, bad: tally.bad / 2 }
   }
+
+  if is_bad { tally.bad += 1 } else { tally.good += 1 }
 }
