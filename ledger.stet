@@ -77,6 +77,15 @@ pub fn Ledger.verdict(self, item: Str) -> Verdict? {
   if @statuses.get(item) is some(:decided(verdict)) { verdict } else { none }
 }
 
+pub fn Ledger.unreported_pool(self, number: Int) -> Pool? {
+  group = try @groups.get(number)
+  if number < @proposed { Pool { number, items: group.members[..group.pool_size] } } else { none }
+}
+
+pub fn Ledger.unreported_pools(self) -> List<Pool> {
+  @groups.keys().sorted().filter_map(number => @unreported_pool(number))
+}
+
 // Returns the oldest group that's known to hold a bad item and hasn't been split yet.
 pub fn Ledger.next_suspects(self) -> [Text]? {
   if @proposed < @numbered { @groups[@proposed].members[..] } else { none }

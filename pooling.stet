@@ -65,6 +65,13 @@ export fn Planner.report(edit self, number: Int, outcome: Outcome) -> List<Verdi
   progress.verdicts
 }
 
+// Returns the pools that were proposed and haven't been reported, oldest first. If a test was lost
+// or gave no clear answer, run it again, since its items get no verdict until it's reported.
+export fn Planner.unreported_pools(self) -> List<Pool> { @ledger.unreported_pools() }
+
+// The number of submitted items that have no verdict yet.
+export fn Planner.undecided_count(self) -> Size { @tickets.size }
+
 // Returns an item's verdict, or none if it doesn't have one yet or was never submitted.
 export fn Planner.verdict(self, item: Str) -> Verdict? { @ledger.verdict(item) }
 

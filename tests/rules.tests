@@ -34,6 +34,7 @@ fn Lab.start_test(edit self) {
   }
 
   @running.push(pool)
+  @check_progress()
 }
 
 fn Lab.finish_test(edit self, pick: Int, lies: Bool = false) {
@@ -49,6 +50,13 @@ fn Lab.finish_test(edit self, pick: Int, lies: Bool = false) {
     expect is_shown_by(verdict, verdict.tests.map(number => @reported[number]))
     @verdicts[verdict.item] = verdict
   }
+
+  @check_progress()
+}
+
+fn Lab.check_progress(self) {
+  expect @planner.unreported_pools() == @running
+  expect @planner.undecided_count() == @is_bad.size - @verdicts.size
 }
 
 fn is_shown_by(verdict: Verdict, tests: [Test]) -> Bool {
