@@ -59,6 +59,7 @@ pub type Ledger {
   pub readonly limit: PoolLimit,
   pub readonly statuses: Map<Text, Status> = Map(),
   pub readonly tests: Map<Int, Test> = Map(),
+  pub readonly waiting: Size = 0,
   groups: Map<Int, Group> = Map(),
   // Groups get their numbers as they form, and are proposed in that order. So those from
   // `proposed` up to `numbered` are the suspects that are still to be split.
@@ -71,6 +72,7 @@ pub fn Ledger.new(limit: PoolLimit) -> Ledger { Ledger { limit } }
 pub fn Ledger.admit(edit self, item: Str) fails Refusal {
   if @statuses.has(item) { fail :duplicate_item(item) }
   @statuses[item] = :waiting
+  @waiting += 1
 }
 
 pub fn Ledger.verdict(self, item: Str) -> Verdict? {
@@ -95,14 +97,12 @@ pub fn Ledger.next_suspects(self) -> [Text]? {
 pub fn Ledger.propose_waiting(edit self, items: [Text]) -> Pool {
   require @next_suspects() is none
   require 1 <= items.size <= @limit
+  require @are_waiting(items) and not has_repeats(items)
 
   number = @numbered
-  for item in items {
-    if @statuses.get(item) is not some(:waiting) { panic("only a waiting item can join a pool") }
-    @statuses[item] = :held(number)
-  }
-
+  hold(edit @statuses, items, number)
   @groups[number] = Group { members: items, pool_size: items.size, evidence: [] }
+  @waiting -= items.size
   @numbered += 1
   @proposed += 1
   Pool { number, items }
@@ -121,39 +121,74 @@ pub fn Ledger.propose_half(edit self, size: Size) -> Pool {
 
 pub fn Ledger.report(edit self, number: Int, outcome: Outcome) -> Progress fails Refusal {
   if not 0 <= number < @proposed { fail :unknown_pool(number) }
-  group = @groups.swap_remove(number) else fail :already_reported(number)
+  if not @groups.has(number) { fail :already_reported(number) }
+
+  group = @close(number, outcome)
   pool = group.members[..group.pool_size]
   other_half = group.members[group.pool_size..]
-  @tests[number] = Test { items: pool, outcome }
-
   match outcome {
     :passed => {
-      var verdicts = pool.map(item => Verdict { item, finding: :good, tests: [number] })
-      for verdict in verdicts { @statuses[verdict.item] = :decided(verdict) }
+      var verdicts = @clear(pool, number)
 
       // The bad item has to be in the other half, so testing that whole would tell us nothing.
       if not other_half.is_empty() { verdicts += @suspect(other_half, group.evidence + [number]) }
       Progress { verdicts, returned: [] }
     }
-    :failed => {
-      // This half explains the earlier failure, so the other is no more suspect than at the start.
-      for item in other_half { @statuses[item] = :waiting }
-      Progress { verdicts: @suspect(pool, [number]), returned: other_half }
-    }
+
+    // This half explains the earlier failure, so the other is no more suspect than at the start.
+    :failed => Progress { verdicts: @suspect(pool, [number]), returned: other_half }
   }
+}
+
+// Records a group's test and breaks the group up. Its members wait, unless the test says more.
+fn Ledger.close(edit self, number: Int, outcome: Outcome) -> Group {
+  group = @groups.swap_remove(number) else panic("only an unreported pool is closed")
+  @tests[number] = Test { items: group.members[..group.pool_size], outcome }
+  for item in group.members { @statuses[item] = :waiting }
+  @waiting += group.members.size
+  group
+}
+
+fn Ledger.clear(edit self, items: [Text], passed_pool: Int) -> List<Verdict> {
+  verdicts = items.map(item => Verdict { item, finding: :good, tests: [passed_pool] })
+  for verdict in verdicts { @decide(verdict) }
+  verdicts
 }
 
 // Follows up items of which at least one is bad. One alone gets its verdict, and more await a
 // split.
-fn Ledger.suspect(edit self, items: [Text], take evidence: List<Int>) -> List<Verdict> {
+fn Ledger.suspect(edit self, items: [Text], evidence: [Int]) -> List<Verdict> {
   if items is [item] {
     verdict = Verdict { item, finding: :bad, tests: evidence }
-    @statuses[item] = :decided(verdict)
+    @decide(verdict)
     return [verdict]
   }
 
-  for item in items { @statuses[item] = :held(@numbered) }
+  hold(edit @statuses, items, @numbered)
   @groups[@numbered] = Group { members: items, pool_size: 0, evidence }
+  @waiting -= items.size
   @numbered += 1
   []
+}
+
+fn Ledger.decide(edit self, verdict: Verdict) {
+  @statuses[verdict.item] = :decided(verdict)
+  @waiting -= 1
+}
+
+fn Ledger.are_waiting(self, items: [Text]) -> Bool {
+  items.all(item => @statuses.get(item) is some(:waiting))
+}
+
+fn hold(edit statuses: Map<Text, Status>, items: [Text], number: Int) {
+  for item in items { statuses[item] = :held(number) }
+}
+
+fn has_repeats(items: [Text]) -> Bool {
+  var seen = Set<Text>()
+  for item in items {
+    if not seen.add(item) { return true }
+  }
+
+  false
 }

@@ -35,6 +35,7 @@ test "when a half fails, the other half waits again with no verdict" {
   var ledger = ledger_in_a_split()
   expect ledger.report(1, :failed) == Progress { verdicts: [], returned: ["c", "d"] }
   expect ledger.statuses["c"] == :waiting and ledger.statuses["d"] == :waiting
+  expect ledger.waiting == 2
   expect ledger.next_suspects() is some(suspects) and suspects == ["a", "b"]
 }
 

@@ -52,8 +52,9 @@ export fn Planner.next_pool(edit self) -> Pool? {
     return @ledger.propose_half(size)
   }
 
-  items = @queue.take_pool(@ledger.limit)
-  if items.is_empty() { none } else { @ledger.propose_waiting(items) }
+  // The ledger says whether anything waits, so a slip in the queue couldn't quietly lose an item.
+  if @ledger.waiting == 0 { return none }
+  @ledger.propose_waiting(@queue.take_pool(@ledger.limit))
 }
 
 // Records how a proposed pool's test went, and returns the verdicts that this settles. Pools can
