@@ -66,6 +66,43 @@ pub type Ledger {
   proposed: Size = 0,
   numbered: Size = 0,
 }
+  claim @waiting == count_waiting(@statuses)
+  claim @proposed <= @numbered
+  claim every number in @proposed..@numbered { @groups.has(number) }
+  claim every number, _ in @tests { 0 <= number < @proposed and not @groups.has(number) }
+
+  // A held item is in exactly one group, once, and a group has no other items.
+  claim every item, status in @statuses {
+    if status is :held(number) {
+      @groups.get(number) is some(group) and group.members.has(item)
+    }
+  }
+
+  claim every number, group in @groups {
+    are_distinct(group.members) and every item in group.members {
+      @statuses.get(item) is some(:held(holder)) and holder == number
+    }
+  }
+
+  claim every number, group in @groups {
+    0 <= number < @numbered
+      and group.pool_size <= group.members.size <= @limit
+      and if number < @proposed {
+        group.pool_size >= 1
+      } else {
+        group.pool_size == 0 and group.members.size >= 2
+      }
+  }
+
+  // Items are only held outside a pool if their group is known to have a bad one.
+  claim every _, group in @groups {
+    group.pool_size == group.members.size or incriminates(@tests, group.evidence, group.members)
+  }
+
+  // A verdict is shown by the tests that it names.
+  claim every item, status in @statuses {
+    if status is :decided(verdict) { verdict.item == item and supports(@tests, verdict) }
+  }
 
 pub fn Ledger.new(limit: PoolLimit) -> Ledger { Ledger { limit } }
 
@@ -100,7 +137,7 @@ pub fn Ledger.propose_waiting(edit self, items: [Text]) -> Pool {
   require @are_waiting(items) and not has_repeats(items)
 
   number = @numbered
-  hold(edit @statuses, items, number)
+  set_all(edit @statuses, items, :held(number))
   @groups[number] = Group { members: items, pool_size: items.size, evidence: [] }
   @waiting -= items.size
   @numbered += 1
@@ -142,29 +179,71 @@ pub fn Ledger.report(edit self, number: Int, outcome: Outcome) -> Progress fails
 
 // Records a group's test and breaks the group up. Its members wait, unless the test says more.
 fn Ledger.close(edit self, number: Int, outcome: Outcome) -> Group {
+  proved require number < @proposed and @groups.has(number)
+  claim result == (old @groups)[number]
+  claim @tests.get(number) is some(added)
+    and added.outcome == outcome
+    and added.items == result.members[..result.pool_size]
+  claim every other: Int {
+    other == number or @tests.get(other) == (old @tests).get(other)
+  }
+
+  claim not @groups.has(number)
+  claim every other: Int {
+    other == number or @groups.get(other) == (old @groups).get(other)
+  }
+
+  claim only_sets(old @statuses, @statuses, result.members, :waiting)
+  claim result.pool_size == result.members.size
+    or incriminates(@tests, result.evidence, result.members)
+
   group = @groups.swap_remove(number) else panic("only an unreported pool is closed")
   @tests[number] = Test { items: group.members[..group.pool_size], outcome }
-  for item in group.members { @statuses[item] = :waiting }
+  set_all(edit @statuses, group.members, :waiting)
   @waiting += group.members.size
   group
 }
 
 fn Ledger.clear(edit self, items: [Text], passed_pool: Int) -> List<Verdict> {
+  proved require are_distinct(items) and @are_waiting(items)
+  proved require every item in items { clears(@tests, passed_pool, item) }
+  claim result.size == items.size
+  claim every at, verdict in result {
+    verdict.item == items[at]
+      and verdict.finding == :good
+      and @statuses.get(items[at]) == Status.decided(verdict)
+  }
+
+  claim every item: Text {
+    items.has(item) or @statuses.get(item) == (old @statuses).get(item)
+  }
+
   verdicts = items.map(item => Verdict { item, finding: :good, tests: [passed_pool] })
-  for verdict in verdicts { @decide(verdict) }
+  for at, verdict in verdicts {
+    invariant every done in 0..at { @statuses.get(items[done]) == Status.decided(verdicts[done]) }
+    invariant every item: Text {
+      items[..at].has(item) or @statuses.get(item) == (old @statuses).get(item)
+    }
+
+    @decide(verdict)
+  }
+
   verdicts
 }
 
 // Follows up items of which at least one is bad. One alone gets its verdict, and more await a
 // split.
 fn Ledger.suspect(edit self, items: [Text], evidence: [Int]) -> List<Verdict> {
+  proved require 1 <= items.size <= @limit and are_distinct(items) and @are_waiting(items)
+  proved require incriminates(@tests, evidence, items)
+
   if items is [item] {
     verdict = Verdict { item, finding: :bad, tests: evidence }
     @decide(verdict)
     return [verdict]
   }
 
-  hold(edit @statuses, items, @numbered)
+  set_all(edit @statuses, items, :held(@numbered))
   @groups[@numbered] = Group { members: items, pool_size: 0, evidence }
   @waiting -= items.size
   @numbered += 1
@@ -172,6 +251,8 @@ fn Ledger.suspect(edit self, items: [Text], evidence: [Int]) -> List<Verdict> {
 }
 
 fn Ledger.decide(edit self, verdict: Verdict) {
+  proved require @statuses.get(verdict.item) is some(:waiting) and supports(@tests, verdict)
+
   @statuses[verdict.item] = :decided(verdict)
   @waiting -= 1
 }
@@ -180,15 +261,94 @@ fn Ledger.are_waiting(self, items: [Text]) -> Bool {
   items.all(item => @statuses.get(item) is some(:waiting))
 }
 
-fn hold(edit statuses: Map<Text, Status>, items: [Text], number: Int) {
-  for item in items { statuses[item] = :held(number) }
+fn set_all(edit statuses: Map<Text, Status>, items: [Text], status: Status) {
+  spec were_waiting = every item in items { (old statuses).get(item) is some(:waiting) }
+  spec were_held = every item in items { (old statuses).get(item) is some(:held(_)) }
+  claim only_sets(old statuses, statuses, items, status)
+  claim if are_distinct(items) and were_waiting and status is :held(_) {
+    count_waiting(statuses) == count_waiting(old statuses) - items.size
+  }
+
+  claim if are_distinct(items) and were_held and status is :waiting {
+    count_waiting(statuses) == count_waiting(old statuses) + items.size
+  }
+
+  for at, item in items {
+    invariant only_sets(old statuses, statuses, items[..at], status)
+    invariant if are_distinct(items) and were_waiting and status is :held(_) {
+      count_waiting(statuses) == count_waiting(old statuses) - at
+    }
+
+    invariant if are_distinct(items) and were_held and status is :waiting {
+      count_waiting(statuses) == count_waiting(old statuses) + at
+    }
+
+    statuses[item] = status
+  }
 }
 
 fn has_repeats(items: [Text]) -> Bool {
+  claim result != are_distinct(items)
+
   var seen = Set<Text>()
-  for item in items {
+  for at, item in items {
+    invariant are_distinct(items[..at])
+    invariant every other: Text { seen.has(other) == items[..at].has(other) }
+
     if not seen.add(item) { return true }
   }
 
   false
+}
+
+// The claims above are written in these terms.
+
+// Whether the tests that a verdict names are enough to show it.
+pub spec fn supports(tests: Map<Int, Test>, verdict: Verdict) -> Bool {
+  match verdict.finding {
+    :good => verdict.tests.size == 1 and clears(tests, verdict.tests[0], verdict.item)
+    :bad => incriminates(tests, verdict.tests, [verdict.item])
+  }
+}
+
+// Whether that pool held the item, and passed.
+pub spec fn clears(tests: Map<Int, Test>, number: Int, item: Text) -> Bool {
+  tests.get(number) is some(found) and found.outcome == :passed and found.items.has(item)
+}
+
+// Whether the first of these pools held the suspects and failed, and the others passed and cleared
+// all of its other items.
+pub spec fn incriminates(tests: Map<Int, Test>, evidence: [Int], suspects: [Text]) -> Bool {
+  evidence.size >= 1
+    and tests.get(evidence[0]) is some(failure)
+    and failure.outcome == :failed
+    and (every item in suspects { failure.items.has(item) })
+    and (every at in 1..evidence.size {
+      tests.get(evidence[at]) is some(later) and later.outcome == :passed
+    })
+    and every item in failure.items {
+      suspects.has(item) or any number in evidence { clears(tests, number, item) }
+    }
+}
+
+pub spec fn are_distinct(items: [Text]) -> Bool {
+  every i in 0..items.size {
+    every j in 0..i { items[i] != items[j] }
+  }
+}
+
+spec fn count_waiting(statuses: Map<Text, Status>) -> Int {
+  statuses.values().count(status => status is :waiting)
+}
+
+// Whether these items now have this status, and nothing else has changed.
+spec fn only_sets(
+  before: Map<Text, Status>,
+  after: Map<Text, Status>,
+  items: [Text],
+  status: Status,
+) -> Bool {
+  every item: Text {
+    if items.has(item) { after.get(item) == status } else { after.get(item) == before.get(item) }
+  }
 }

@@ -54,6 +54,8 @@ export fn Planner.next_pool(edit self) -> Pool? {
 
   // The ledger says whether anything waits, so a slip in the queue couldn't quietly lose an item.
   if @ledger.waiting == 0 { return none }
+
+  // allow(slow-guard): the queue isn't proved, so the ledger checks each pool that it chooses.
   @ledger.propose_waiting(@queue.take_pool(@ledger.limit))
 }
 
