@@ -157,6 +157,26 @@ pub fn Ledger.propose_half(edit self, size: Size) -> Pool {
 }
 
 pub fn Ledger.report(edit self, number: Int, outcome: Outcome) -> Progress fails Refusal {
+  claim fails == ((old self).unreported_pool(number) is none)
+  claim if fails { identical(self, old self) }
+  claim if succeeds { records(old self, self, number, outcome) }
+  claim if succeeds { settles(old self, self, result.verdicts) }
+
+  // Exactly the other half of a failed pool goes back to wait.
+  claim if succeeds {
+    if outcome == :failed {
+      result.returned == (old self).other_half(number)
+    } else {
+      result.returned.is_empty()
+    }
+  }
+
+  claim if succeeds {
+    every item: Text {
+      @is_waiting(item) == ((old self).is_waiting(item) or result.returned.has(item))
+    }
+  }
+
   if not 0 <= number < @proposed { fail :unknown_pool(number) }
   if not @groups.has(number) { fail :already_reported(number) }
 
@@ -236,6 +256,17 @@ fn Ledger.clear(edit self, items: [Text], passed_pool: Int) -> List<Verdict> {
 fn Ledger.suspect(edit self, items: [Text], evidence: [Int]) -> List<Verdict> {
   proved require 1 <= items.size <= @limit and are_distinct(items) and @are_waiting(items)
   proved require incriminates(@tests, evidence, items)
+  claim if items.size == 1 {
+    result.size == 1
+      and result[0].item == items[0]
+      and only_sets(old @statuses, @statuses, items, :decided(result[0]))
+  } else {
+    result.is_empty() and only_sets(old @statuses, @statuses, items, :held(old @numbered))
+  }
+
+  claim every other: Int {
+    other >= @proposed or @groups.get(other) == (old @groups).get(other)
+  }
 
   if items is [item] {
     verdict = Verdict { item, finding: :bad, tests: evidence }
@@ -303,6 +334,45 @@ fn has_repeats(items: [Text]) -> Bool {
 
 // The claims above are written in these terms.
 
+pub spec fn Ledger.is_waiting(self, item: Text) -> Bool { @statuses.get(item) is some(:waiting) }
+
+// The suspects that were left out of this unreported pool.
+pub spec fn Ledger.other_half(self, number: Int) -> [Text] {
+  if @groups.get(number) is some(group) { group.members[group.pool_size..] } else { [] }
+}
+
+// Whether this pool has become a test with this outcome, and all other pools and tests are as they
+// were.
+pub spec fn records(before: Ledger, after: Ledger, number: Int, outcome: Outcome) -> Bool {
+  before.unreported_pool(number) is some(pool)
+    and after.unreported_pool(number) is none
+    and before.tests.get(number) is none
+    and after.tests.get(number) is some(added)
+    and added.items == pool.items
+    and added.outcome == outcome
+    and every other: Int {
+      other == number
+        or (after.tests.get(other) == before.tests.get(other)
+          and after.unreported_pool(other) == before.unreported_pool(other))
+    }
+}
+
+// Whether these are exactly the verdicts that are new, once each, with no item lost or added and no
+// earlier verdict changed.
+pub spec fn settles(before: Ledger, after: Ledger, verdicts: [Verdict]) -> Bool {
+  (every verdict in verdicts {
+    before.verdict(verdict.item) is none and after.verdict(verdict.item) == verdict
+  })
+    and (every i in 0..verdicts.size {
+      every j in 0..i { verdicts[i].item != verdicts[j].item }
+    })
+    and every item: Text {
+      after.statuses.has(item) == before.statuses.has(item)
+        and (after.verdict(item) == before.verdict(item)
+          or any verdict in verdicts { verdict.item == item })
+    }
+}
+
 // Whether the tests that a verdict names are enough to show it.
 pub spec fn supports(tests: Map<Int, Test>, verdict: Verdict) -> Bool {
   match verdict.finding {
@@ -350,5 +420,29 @@ spec fn only_sets(
 ) -> Bool {
   every item: Text {
     if items.has(item) { after.get(item) == status } else { after.get(item) == before.get(item) }
+  }
+}
+
+pub spec fn settles_nothing(before: Ledger, after: Ledger) -> Bool {
+  identical(after.tests, before.tests)
+    and every item: Text { after.verdict(item) == before.verdict(item) }
+}
+
+// With no item waiting, no suspects to split and no pool to report, every item has its verdict.
+pub proof fn Ledger.is_done_when_idle(self) {
+  claim if @waiting == 0 {
+    every item: Text { not @is_waiting(item) }
+  }
+
+  claim if @waiting == 0
+      and @next_suspects() is none
+      and (every number: Int { @unreported_pool(number) is none }) {
+    every item: Text {
+      if @statuses.has(item) { @verdict(item) is not none }
+    }
+  }
+
+  prove every number, _ in @groups {
+    @next_suspects() is not none or @unreported_pool(number) is not none
   }
 }

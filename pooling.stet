@@ -29,14 +29,37 @@ pub type Planner {
   // Each item that has no verdict yet has a ticket here, whether or not it's in the queue.
   tickets: Map<Text, Ticket> = Map(),
 }
+  // No item is ever dropped, and no verdict or reported test is ever changed.
+  claim every pub method {
+    @limit() == (old self).limit()
+      and (every item: Text {
+        if (old self).has(item) { @has(item) }
+      })
+      and (every item: Text {
+        (old self).verdict(item) is none or @verdict(item) == (old self).verdict(item)
+      })
+      and every number: Int {
+        (old self).reported(number) is none or @reported(number) == (old self).reported(number)
+      }
+  }
 
 export fn Planner.new(max_pool_size: PoolLimit) -> Planner {
+  claim result.limit() == max_pool_size
+  claim every item: Text { not result.has(item) }
+  claim every number: Int {
+    result.reported(number) is none and result.unreported(number) is none
+  }
+
   Planner { ledger: Ledger.new(max_pool_size) }
 }
 
 // Queues an item under a name that this planner hasn't seen before. Its class is any label that it
 // shares with items that are about as likely to be bad.
 export fn Planner.submit(edit self, item: Str, class: Str) fails Refusal {
+  claim fails == (old self).has(item)
+  claim if fails { identical(self, old self) } else { @is_waiting(item) }
+  claim ledger.settles_nothing(old @ledger, @ledger)
+
   ticket = Ticket { item, class, arrival: @ledger.statuses.size }
   @ledger.admit(item)
   @tickets[item] = ticket
@@ -47,12 +70,37 @@ export fn Planner.submit(edit self, item: Str, class: Str) fails Refusal {
 // that are out together share no items. It returns none if there's nothing to test until you
 // report a pool or submit an item.
 export fn Planner.next_pool(edit self) -> Pool? {
+  claim ledger.settles_nothing(old @ledger, @ledger)
+  claim if result is some(pool) {
+    1 <= pool.items.size <= @limit()
+      and ledger.are_distinct(pool.items)
+      and (every item in pool.items { @has(item) and @verdict(item) is none })
+      and (old self).unreported(pool.number) is none
+      and @unreported(pool.number) == pool
+  }
+
+  claim every number: Int {
+    result?.number == number or @unreported(number) == (old self).unreported(number)
+  }
+
+  // It doesn't stop until every item has its verdict, unless it's waiting for a report.
+  claim if result is none {
+    every item: Text { not @is_waiting(item) }
+  }
+
+  claim if result is none and (every number: Int { @unreported(number) is none }) {
+    every item: Text {
+      if @has(item) { @verdict(item) is not none }
+    }
+  }
+
   if @ledger.next_suspects() is some(suspects) {
     size = risk.first_half_size(suspects.map(item => @rate(@tickets[item].class)))
     return @ledger.propose_half(size)
   }
 
   // The ledger says whether anything waits, so a slip in the queue couldn't quietly lose an item.
+  proof @ledger.is_done_when_idle()
   if @ledger.waiting == 0 { return none }
 
   // allow(slow-guard): the queue isn't proved, so the ledger checks each pool that it chooses.
@@ -62,6 +110,16 @@ export fn Planner.next_pool(edit self) -> Pool? {
 // Records how a proposed pool's test went, and returns the verdicts that this settles. Pools can
 // be reported in any order.
 export fn Planner.report(edit self, number: Int, outcome: Outcome) -> List<Verdict> fails Refusal {
+  claim fails == ((old self).unreported(number) is none)
+  claim if fails { identical(self, old self) }
+  claim if succeeds { ledger.records(old @ledger, @ledger, number, outcome) }
+  claim if succeeds { ledger.settles(old @ledger, @ledger, result) }
+
+  // When a half fails, the other half waits for a pool again.
+  claim if succeeds and outcome == :failed {
+    every item in (old @ledger).other_half(number) { @is_waiting(item) }
+  }
+
   progress = @ledger.report(number, outcome)
   for verdict in progress.verdicts { @learn_from(verdict) }
   for item in progress.returned { @enqueue(item) }
@@ -103,3 +161,10 @@ fn Planner.learn_from(edit self, verdict: Verdict) {
   @rates.record(ticket.class, is_bad: verdict.finding == :bad)
   @queue.set_risk(ticket.class, @rate(ticket.class))
 }
+
+// The claims above are written in these terms.
+
+pub spec fn Planner.limit(self) -> Int { @ledger.limit }
+pub spec fn Planner.has(self, item: Text) -> Bool { @ledger.statuses.has(item) }
+pub spec fn Planner.is_waiting(self, item: Text) -> Bool { @ledger.is_waiting(item) }
+pub spec fn Planner.unreported(self, number: Int) -> Pool? { @ledger.unreported_pool(number) }

@@ -42,6 +42,7 @@ pub fn Queue.set_risk(edit self, class: Str, class_risk: F64) {
 // Removes and returns the items of the next pool. There are none only if the queue is empty.
 pub fn Queue.take_pool(edit self, limit: Int) -> List<Text> {
   require limit >= 1
+  claim result.size <= limit
 
   oldest = @fronts_by_age.first()?.value else return []
   var pool_risk = @lines[oldest].risk
