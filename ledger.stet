@@ -161,6 +161,7 @@ pub fn Ledger.report(edit self, number: Int, outcome: Outcome) -> Progress fails
   claim if fails { identical(self, old self) }
   claim if succeeds { records(old self, self, number, outcome) }
   claim if succeeds { settles(old self, self, result.verdicts) }
+  claim if succeeds { narrows(old self, self, number, result.verdicts) }
 
   // Exactly the other half of a failed pool goes back to wait.
   claim if succeeds {
@@ -264,6 +265,8 @@ fn Ledger.suspect(edit self, items: [Text], evidence: [Int]) -> List<Verdict> {
     result.is_empty() and only_sets(old @statuses, @statuses, items, :held(old @numbered))
   }
 
+  claim @numbered == old @numbered + if items.size == 1 { 0 } else { 1 }
+  claim items.size == 1 or @groups[old @numbered].members == items
   claim every other: Int {
     other >= @proposed or @groups.get(other) == (old @groups).get(other)
   }
@@ -421,6 +424,17 @@ spec fn only_sets(
   every item: Text {
     if items.has(item) { after.get(item) == status } else { after.get(item) == before.get(item) }
   }
+}
+
+// How many groups of suspects are still to be split.
+pub spec fn Ledger.unsplit_count(self) -> Int { @numbered - @proposed }
+
+// Whether a report gave some verdict, or else left its pool's own items as suspects to be split.
+pub spec fn narrows(before: Ledger, after: Ledger, number: Int, verdicts: [Verdict]) -> Bool {
+  after.unsplit_count() <= before.unsplit_count() + 1
+    and if verdicts.is_empty() and before.unsplit_count() == 0 {
+      after.next_suspects() is some(suspects) and suspects == after.tests[number].items
+    }
 }
 
 pub spec fn settles_nothing(before: Ledger, after: Ledger) -> Bool {

@@ -44,7 +44,7 @@ pub type Planner {
   }
 
 export fn Planner.new(max_pool_size: PoolLimit) -> Planner {
-  claim result.limit() == max_pool_size
+  claim result.limit() == max_pool_size and result.unsplit_count() == 0
   claim every item: Text { not result.has(item) }
   claim every number: Int {
     result.reported(number) is none and result.unreported(number) is none
@@ -83,6 +83,10 @@ export fn Planner.next_pool(edit self) -> Pool? {
     result?.number == number or @unreported(number) == (old self).unreported(number)
   }
 
+  // Suspects come first, and their pool is smaller than they are.
+  claim @unsplit_count() == max((old self).unsplit_count() - 1, 0)
+  claim if result is some(pool) { pool.items.size <= (old self).largest_next_pool() }
+
   // It doesn't stop until every item has its verdict, unless it's waiting for a report.
   claim if result is none {
     every item: Text { not @is_waiting(item) }
@@ -114,6 +118,7 @@ export fn Planner.report(edit self, number: Int, outcome: Outcome) -> List<Verdi
   claim if fails { identical(self, old self) }
   claim if succeeds { ledger.records(old @ledger, @ledger, number, outcome) }
   claim if succeeds { ledger.settles(old @ledger, @ledger, result) }
+  claim if succeeds { ledger.narrows(old @ledger, @ledger, number, result) }
 
   // When a half fails, the other half waits for a pool again.
   claim if succeeds and outcome == :failed {
@@ -168,3 +173,8 @@ pub spec fn Planner.limit(self) -> Int { @ledger.limit }
 pub spec fn Planner.has(self, item: Text) -> Bool { @ledger.statuses.has(item) }
 pub spec fn Planner.is_waiting(self, item: Text) -> Bool { @ledger.is_waiting(item) }
 pub spec fn Planner.unreported(self, number: Int) -> Pool? { @ledger.unreported_pool(number) }
+pub spec fn Planner.unsplit_count(self) -> Int { @ledger.unsplit_count() }
+
+pub spec fn Planner.largest_next_pool(self) -> Int {
+  if @ledger.next_suspects() is some(suspects) { suspects.size - 1 } else { @limit() }
+}

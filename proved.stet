@@ -1,6 +1,6 @@
 // Laws about the package as a whole, in terms of what its users can see. This file is only here for
 // its proofs, and users can't import it.
-import ./pooling { Planner }
+import ./pooling { Planner, PoolLimit }
 
 // Whether each reported pool failed exactly if it held one of these bad items.
 spec fn is_truthful(planner: Planner, bad: Set<Text>) -> Bool {
@@ -31,37 +31,81 @@ pub proof fn only_a_passing_pool_clears_an_item(planner: Planner, item: Text) {
 
 // Someone who submits items, and truthfully tests each pool in turn, ends with the right verdict
 // for every one.
-pub fn test_everything(items: [(Text, Text)], bad: Set<Text>, limit: pooling.PoolLimit) -> Planner {
-  claim succeeds and every entry in items {
-    result.verdict(entry.0) is some(verdict) and (verdict.finding == :bad) == bad.has(entry.0)
+pub fn test_everything(
+  items: [Text],
+  classes: [Text],
+  bad: Set<Text>,
+  limit: PoolLimit,
+) -> Planner {
+  require classes.size == items.size
+  claim terminates
+  claim succeeds and every item in items {
+    result.verdict(item) is some(verdict) and (verdict.finding == :bad) == bad.has(item)
   }
 
   var planner = Planner.new(limit)
-  for at, (item, class) in items {
+  for at, item in items {
     invariant every number: Int {
       planner.reported(number) is none and planner.unreported(number) is none
     }
 
-    invariant every entry in items[..at] { planner.has(entry.0) }
+    invariant every name: Text { planner.has(name) == items[..at].has(name) }
+    invariant planner.unsplit_count() == 0
 
-    planner.submit(item, class) catch _ { continue }
+    planner.submit(item, classes[at]) catch _ { continue }
   }
 
   loop {
     invariant is_truthful(planner, bad)
     invariant every number: Int { planner.unreported(number) is none }
-    invariant every entry in items { planner.has(entry.0) }
+    invariant every item: Text { planner.has(item) == items.has(item) }
+    invariant planner.unsplit_count() <= 1
+
+    // Each test settles an item, or else makes the next pool smaller.
+    decreases (undecided(planner, items), planner.largest_next_pool())
+
+    spec before = planner
 
     pool = planner.next_pool() else break
     has_bad_item = pool.items.any(item => bad.has(item))
-    _ = planner.report(pool.number, if has_bad_item { :failed } else { :passed })
+    verdicts = planner.report(pool.number, if has_bad_item { :failed } else { :passed })
+    proof verdicts_count_down(before, planner, items)
+    prove if verdicts.size > 0 {
+      items.has(verdicts[0].item)
+        and before.verdict(verdicts[0].item) is none
+        and planner.verdict(verdicts[0].item) is not none
+    }
+
+    prove if verdicts.size > 0 { undecided(planner, items) < undecided(before, items) }
+    prove if verdicts.size == 0 {
+      0 <= planner.largest_next_pool() < before.largest_next_pool()
+    }
   }
 
-  prove every entry in items {
-    planner.verdict(entry.0) is some(verdict) and (verdict.finding == :bad) == bad.has(entry.0)
+  prove every item in items {
+    planner.verdict(item) is some(verdict) and (verdict.finding == :bad) == bad.has(item)
   } by {
-    truthful_tests_give_true_verdicts(planner, bad, entry.0)
+    truthful_tests_give_true_verdicts(planner, bad, item)
   }
 
   planner
+}
+
+spec fn undecided(planner: Planner, items: [Text]) -> Int {
+  items.count(item => planner.verdict(item) is none)
+}
+
+proof fn verdicts_count_down(before: Planner, after: Planner, items: [Text]) {
+  require every item in items {
+    before.verdict(item) is none or after.verdict(item) is not none
+  }
+
+  claim undecided(after, items) <= undecided(before, items)
+  claim if (any item in items {
+    before.verdict(item) is none and after.verdict(item) is not none
+  }) {
+    undecided(after, items) < undecided(before, items)
+  }
+
+  if items.size > 0 { verdicts_count_down(before, after, items[..items.size - 1]) }
 }
