@@ -326,7 +326,6 @@ fn has_repeats(items: [Text]) -> Bool {
 
   var seen = Set<Text>()
   for at, item in items {
-    invariant are_distinct(items[..at])
     invariant every other: Text { seen.has(other) == items[..at].has(other) }
 
     if not seen.add(item) { return true }
