@@ -58,6 +58,7 @@ export fn Planner.new(max_pool_size: PoolLimit) -> Planner {
 export fn Planner.submit(edit self, item: Str, class: Str) fails Refusal {
   claim fails == (old self).has(item)
   claim if fails { identical(self, old self) } else { @is_waiting(item) }
+  claim every other: Text { other == item or @has(other) == (old self).has(other) }
   claim ledger.settles_nothing(old @ledger, @ledger)
 
   ticket = Ticket { item, class, arrival: @ledger.statuses.size }
@@ -71,6 +72,7 @@ export fn Planner.submit(edit self, item: Str, class: Str) fails Refusal {
 // report a pool or submit an item.
 export fn Planner.next_pool(edit self) -> Pool? {
   claim ledger.settles_nothing(old @ledger, @ledger)
+  claim every item: Text { @has(item) == (old self).has(item) }
   claim if result is some(pool) {
     1 <= pool.items.size <= @limit()
       and ledger.are_distinct(pool.items)

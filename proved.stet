@@ -2,22 +2,39 @@
 // its proofs, and users can't import it.
 import ./pooling { Planner, PoolLimit }
 
-// Whether each reported pool failed exactly if it held one of these bad items.
+// Whether a pool has been reported, and failed exactly if it held one of these bad items.
+spec fn was_reported_truly(planner: Planner, number: Int, bad: Set<Text>) -> Bool {
+  planner.reported(number) is some(found)
+    and (found.outcome == :failed) == any item in found.items { bad.has(item) }
+}
+
 spec fn is_truthful(planner: Planner, bad: Set<Text>) -> Bool {
   every number: Int {
-    if planner.reported(number) is some(found) {
-      (found.outcome == :failed) == any item in found.items { bad.has(item) }
-    }
+    planner.reported(number) is none or was_reported_truly(planner, number, bad)
   }
 }
 
-// These two hold for any planner, whatever calls were made on it and in whatever order.
+// These four laws hold for any planner, whatever calls were made on it and in whatever order.
+
+// A verdict only rests on the tests that it names, even if all the others lied.
+pub proof fn the_named_tests_are_enough(planner: Planner, bad: Set<Text>, item: Text) {
+  claim if planner.verdict(item) is some(verdict) {
+    every number in verdict.tests { planner.reported(number) is not none }
+  }
+
+  claim if planner.verdict(item) is some(verdict)
+      and (every number in verdict.tests { was_reported_truly(planner, number, bad) }) {
+    (verdict.finding == :bad) == bad.has(item)
+  }
+}
 
 pub proof fn truthful_tests_give_true_verdicts(planner: Planner, bad: Set<Text>, item: Text) {
   require is_truthful(planner, bad)
   claim if planner.verdict(item) is some(verdict) {
     verdict.item == item and (verdict.finding == :bad) == bad.has(item)
   }
+
+  the_named_tests_are_enough(planner, bad, item)
 }
 
 pub proof fn only_a_passing_pool_clears_an_item(planner: Planner, item: Text) {
@@ -26,6 +43,12 @@ pub proof fn only_a_passing_pool_clears_an_item(planner: Planner, item: Text) {
       and planner.reported(verdict.tests[0]) is some(found)
       and found.outcome == :passed
       and found.items.has(item)
+  }
+}
+
+pub proof fn no_item_is_in_two_pools_at_once(planner: Planner, one: Int, other: Int) {
+  claim if planner.unreported(one) is some(first) and planner.unreported(other) is some(second) {
+    one == other or every item in first.items { not second.items.has(item) }
   }
 }
 
@@ -68,7 +91,9 @@ pub fn test_everything(
 
     pool = planner.next_pool() else break
     has_bad_item = pool.items.any(item => bad.has(item))
+    spec proposing = planner
     verdicts = planner.report(pool.number, if has_bad_item { :failed } else { :passed })
+    prove every item: Text { planner.has(item) == proposing.has(item) }
     proof verdicts_count_down(before, planner, items)
     prove if verdicts.size > 0 {
       items.has(verdicts[0].item)
