@@ -1,0 +1,41 @@
+// Runs large queues through the built package, in the shapes that could make it slow.
+import random
+
+import pooling { Planner, Pool }
+
+data WrongVerdicts { title: Text }
+
+// `testers` is how many pools are out at once. They're reported in a random order.
+fn check(title: Str, items: Int, classes: Int, limit: Int, testers: Int, top_rate: F64) {
+  started = Clock.monotonic()
+  var planner = Planner.new(limit), rng = random.new(1), bad = Set<Text>()
+  for at in 0..items {
+    class = rng.below(classes)
+    planner.submit("item {at}", "class {class}")
+    if rng.chance(top_rate / F64(1 + class % 10).powi(2)) { bad.add("item {at}") }
+  }
+
+  var running = List<Pool>(), tests = 0, right_verdicts = 0
+  loop {
+    while running.size < testers { running.push(planner.next_pool() else break) }
+    if running.is_empty() { break }
+
+    pool = running.swap_remove(rng.below(running.size))
+    has_bad_item = pool.items.any(item => bad.has(item))
+    verdicts = planner.report(pool.number, if has_bad_item { :failed } else { :passed })
+    right_verdicts += verdicts.count(verdict => (verdict.finding == :bad) == bad.has(verdict.item))
+    tests += 1
+  }
+
+  if right_verdicts != items or planner.undecided_count() != 0 { fail WrongVerdicts { title } }
+  Console.print("{title}: {tests} tests of {items} items in {Clock.monotonic() - started}")
+}
+
+fn main() {
+  million = 1_000_000
+  check("ten classes", items: million, classes: 10, limit: 64, testers: 8, top_rate: 0.2)
+  check("huge pools", items: million, classes: 1, limit: million, testers: 1, top_rate: 0.00002)
+  check("many classes", items: 200_000, classes: 100_000, limit: 64, testers: 8, top_rate: 0.2)
+  check("all at once", items: 200_000, classes: 10, limit: 64, testers: million, top_rate: 0.2)
+  check("all bad", items: 200_000, classes: 1, limit: 64, testers: 8, top_rate: 1.0)
+}
