@@ -1,0 +1,45 @@
+import random
+import unittest
+from concurrent.futures import ThreadPoolExecutor
+
+from stet_pooling import Finding, InvalidArgument, Outcome, Planner, Refusal, Tally, Verdict
+
+
+def run_tests(planner, bad):
+    verdicts = []
+    while pool := planner.next_pool():
+        outcome = Outcome.failed if bad.intersection(pool.items) else Outcome.passed
+        verdicts += planner.report(pool.number, outcome)
+    return verdicts
+
+
+class PlannerTest(unittest.TestCase):
+    def test_a_bad_item_is_found(self):
+        planner = Planner(4)
+        for item in "abcd":
+            planner.submit(item, "code")
+        self.assertEqual(run_tests(planner, {"d"})[-1], Verdict("d", Finding.bad, [0, 1, 2]))
+        self.assertEqual(planner.reported(1).items, ["a", "b"])
+        self.assertEqual(planner.tallies(), {"code": Tally(good=3, bad=1)})
+
+    def test_bad_calls_are_refused_and_leave_the_planner_usable(self):
+        self.assertRaises(InvalidArgument, Planner, 0)
+        planner = Planner(4)
+        planner.submit("a", "code")
+        self.assertRaises(Refusal.duplicate_item, planner.submit, "a", "code")
+        self.assertRaises(Refusal.unknown_pool, planner.report, 0, Outcome.passed)
+        self.assertRaises(InvalidArgument, planner.set_tally, "code", Tally(good=-1))
+        self.assertEqual(run_tests(planner, set()), [Verdict("a", Finding.good, [0])])
+
+    def test_threads_can_share_a_planner(self):
+        items = [str(n) for n in range(20_000)]
+        bad = set(random.Random(1).sample(items, 1000))
+        planner = Planner(16)
+        for item in items:
+            planner.submit(item, "code")
+
+        with ThreadPoolExecutor(8) as threads:
+            shares = threads.map(lambda _: run_tests(planner, bad), range(8))
+        verdicts = [verdict for share in shares for verdict in share]
+        self.assertCountEqual([verdict.item for verdict in verdicts], items)
+        self.assertEqual({v.item for v in verdicts if v.finding == Finding.bad}, bad)
