@@ -436,6 +436,7 @@ pub spec fn narrows(before: Ledger, after: Ledger, number: Int, verdicts: [Verdi
     }
 }
 
+// Whether the tests and verdicts are all as they were.
 pub spec fn settles_nothing(before: Ledger, after: Ledger) -> Bool {
   identical(after.tests, before.tests)
     and every item: Text { after.verdict(item) == before.verdict(item) }

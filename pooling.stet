@@ -12,7 +12,6 @@ import ./rates { Rates }
 import ./risk
 
 pub type Count = rates.Count
-
 pub type Finding = ledger.Finding
 pub type Outcome = ledger.Outcome
 pub type Pool = ledger.Pool
@@ -154,6 +153,8 @@ export fn Planner.tallies(self) -> Map<Text, Tally> { @rates.tallies }
 
 // Replaces the counts behind a class's rate, with saved ones or with what you know of the class.
 export fn Planner.set_tally(edit self, class: Str, tally: Tally) {
+  claim identical(@ledger, old @ledger)
+
   @rates.set(class, tally)
   @queue.set_risk(class, @rate(class))
 }
