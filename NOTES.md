@@ -13,3 +13,4 @@
 
 ## Other rules that a user would notice
 - While a class's count of bad verdicts is 32 or more, each new verdict first halves both of its counts. That goes for a tally that was set by hand too.
+- The same happens when its count of good verdicts is the largest Int, which only a tally set by hand can reach.

@@ -153,6 +153,7 @@ export fn Planner.tallies(self) -> Map<Text, Tally> { @rates.tallies }
 
 // Replaces the counts behind a class's rate, with saved ones or with what you know of the class.
 export fn Planner.set_tally(edit self, class: Str, tally: Tally) {
+  claim @rates.tallies.get(class) == tally and rates.only_changes(old @rates, @rates, class)
   claim identical(@ledger, old @ledger)
 
   @rates.set(class, tally)

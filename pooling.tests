@@ -63,6 +63,20 @@ test "a tally applies to items that are already waiting" {
   expect planner.test_all([]) == ["a", "b", "c"]
 }
 
+test "a tally replaces the counts of its own class, whether they were learned or set" {
+  var planner = planner_of(4, ["a", "b", "c"])
+  planner.submit("d", "docs")
+  _ = planner.test_all(["c"])
+
+  for tally in [Tally { good: 12, bad: 3 }, Tally {}] {
+    planner.set_tally("code", tally)
+    expect planner.tallies()
+      == Map<Text, Tally>.of_pairs([("code", tally), ("docs", Tally { good: 1 })])
+  }
+
+  expect planner.rate("code") == 0.1
+}
+
 test "a later planner starts from an earlier one's tallies" {
   var earlier = planner_of(4, ["a", "b", "c"]), later = Planner.new(4)
   _ = earlier.test_all(["c"])

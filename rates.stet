@@ -29,9 +29,17 @@ pub fn Rates.new() -> Rates { Rates {} }
 
 pub fn Rates.of(self, class: Str) -> F64 { (@tallies.get(class) else Tally {}).rate() }
 
-pub fn Rates.set(edit self, class: Str, tally: Tally) { @tallies[class] = tally }
+pub fn Rates.set(edit self, class: Str, tally: Tally) {
+  claim @tallies.get(class) == tally and only_changes(old self, self, class)
+
+  @tallies[class] = tally
+}
 
 pub fn Rates.record(edit self, class: Str, is_bad: Bool) {
+  claim @tallies.get(class) is some(after)
+    and adds_verdict((old @tallies).get(class) else Tally {}, after, is_bad)
+  claim only_changes(old self, self, class)
+
   edit tally = @tallies.get_or_insert(class, Tally {})
 
   // A count that was set by hand may be at the top of its range, so this fades first.
@@ -40,4 +48,25 @@ pub fn Rates.record(edit self, class: Str, is_bad: Bool) {
   }
 
   if is_bad { tally.bad += 1 } else { tally.good += 1 }
+}
+
+// The claims above are written in these terms.
+
+// The rule in NOTES.md. It spells out the 32, so that a slip in the constant can't change both.
+pub spec fn adds_verdict(before: Tally, after: Tally, is_bad: Bool) -> Bool {
+  fades = before.bad >= 32 or before.good == Int.max_value()
+  good = if fades { before.good / 2 } else { before.good }
+  bad = if fades { before.bad / 2 } else { before.bad }
+  if is_bad {
+    after.good == good and after.bad == bad + 1
+  } else {
+    after.good == good + 1 and after.bad == bad
+  }
+}
+
+// Whether every other class has the counts that it had.
+pub spec fn only_changes(before: Rates, after: Rates, class: Text) -> Bool {
+  every other: Text {
+    other == class or after.tallies.get(other) == before.tallies.get(other)
+  }
 }

@@ -35,3 +35,25 @@ test "fading leaves a steady rate where it is" {
   for n in 1..=10_000 { rates.record("code", is_bad: n % 20 == 0) }
   expect 0.049 < rates.of("code") < 0.053
 }
+
+// A class's counts, after they're set by hand and it gets one more verdict.
+fn counts_after(good: Count, bad: Count, is_bad: Bool) -> (Int, Int) {
+  var rates = Rates.new()
+  rates.set("code", Tally { good, bad })
+  rates.record("code", is_bad)
+  (rates.tallies["code"].good, rates.tallies["code"].bad)
+}
+
+test counts_after {
+  100, 31, false   => (101, 31)
+  100, 31, true    => (100, 32)
+  100, 32, false   => (51, 16)
+  100, 32, true    => (50, 17)
+  101, 33, false   => (51, 16)
+  1000, 200, false => (501, 100)
+}
+
+test "a count of good verdicts that can't grow is halved too" {
+  expect counts_after(Int.max_value(), 4, is_bad: false) == (1 << 62, 2)
+  expect counts_after(Int.max_value() - 1, 4, is_bad: false) == (Int.max_value(), 4)
+}
