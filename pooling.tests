@@ -63,6 +63,21 @@ test "a tally applies to items that are already waiting" {
   expect planner.test_all([]) == ["a", "b", "c"]
 }
 
+test "a class at 38.2% is tested alone, and one at 38.1% is pooled" {
+  (tally, rate, pools) = each(
+    (Tally { good: 459, bad: 286 }, 0.382, "a, b, c"),
+    (Tally { good: 305, bad: 190 }, 0.381, "a b, c"),
+  )
+
+  var planner = planner_of(4, ["a", "b", "c"])
+  planner.set_tally("code", tally)
+  expect planner.rate("code") == rate
+
+  // No pool is reported, so the rate stays where it is.
+  while planner.next_pool() is not none {}
+  expect planner.unreported_pools().map(pool => pool.items.join(" ")).join(", ") == pools
+}
+
 test "a tally replaces the counts of its own class, whether they were learned or set" {
   var planner = planner_of(4, ["a", "b", "c"])
   planner.submit("d", "docs")

@@ -11,7 +11,13 @@ const isolation_risk = 0.381966011250105
 // The risk of two groups together. The usual 1 - (1 - a)(1 - b) would round tiny risks to zero.
 pub fn combined(a: F64, b: F64) -> F64 { a + b - a * b }
 
-pub fn is_risky(item_risk: F64) -> Bool { item_risk >= isolation_risk }
+pub fn is_risky(item_risk: F64) -> Bool {
+  // README.md rounds the threshold to 38.2%.
+  claim if item_risk >= 0.382 { result }
+  claim if item_risk <= 0.3819 { not result }
+
+  item_risk >= isolation_risk
+}
 
 // Whether adding an item brings a pool's risk nearer to one half. A risky item joins no pool.
 pub fn should_join(pool_risk: F64, item_risk: F64) -> Bool {

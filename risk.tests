@@ -3,8 +3,15 @@ expect combined(0.0, 0.25) == 0.25
 expect combined(1.0, 0.25) == 1.0
 expect combined(1e-20, 1e-20) == 2e-20
 
+test "an item is risky from Ungar's threshold up" {
+  threshold = (3.0 - F64(5).sqrt()) / 2.0
+  expect is_risky(threshold + 1e-12) and not is_risky(threshold - 1e-12)
+}
+
 test should_join {
   0.0, 0.38   => true
+  0.0, 0.3819 => true
+  0.0, 0.382  => false
   0.0, 0.39   => false
   0.38, 0.38  => true
   0.45, 0.1   => true
