@@ -1,0 +1,149 @@
+// Checks each pool, cut and rate against a plain model of "How it chooses" in README.md. The model
+// shares no code with the package.
+import random
+
+import pooling { Planner, Pool, Tally }
+
+// Two sizes that are this close to being equally good are both right.
+const rounding = 1e-9
+
+// An item is named for its place in the order of submission.
+data Running { number: Int, items: List<Int>, other_half: List<Int> }
+
+type Model {
+  planner: Planner,
+  limit: Int,
+  classes: List<Text> = [],
+  tallies: Map<Text, Tally> = Map(),
+  waiting: List<Int> = [],
+  // The groups that hold a bad item and are still to be split, oldest first.
+  suspects: List<List<Int>> = [],
+  running: List<Running> = [],
+}
+
+fn Model.new(limit: Int) -> Model { Model { planner: Planner.new(limit), limit } }
+
+fn Model.rate(self, item: Int) -> F64 {
+  tally = @tallies.get(@classes[item]) else Tally {}
+  (F64(tally.bad) + 0.5) / (F64(tally.good + tally.bad) + 5.0)
+}
+
+fn Model.fail_chance(self, items: [Int]) -> F64 {
+  var pass_chance = 1.0
+  for item in items { pass_chance *= 1.0 - @rate(item) }
+  1.0 - pass_chance
+}
+
+fn Model.submit(edit self, class: Str) {
+  @planner.submit("{@classes.size}", class)
+  @waiting.push(@classes.size)
+  @classes.push(class)
+}
+
+fn Model.set_tally(edit self, class: Str, tally: Tally) {
+  @planner.set_tally(class, tally)
+  @tallies[class] = tally
+  expect @planner.tallies() == @tallies
+}
+
+fn Model.start_test(edit self) {
+  proposed = @planner.next_pool()
+  expect (proposed is none) == (@suspects.is_empty() and @waiting.is_empty())
+  pool = proposed else return
+
+  var other_half = List<Int>()
+  if @suspects.is_empty() {
+    @check_cut(pool, @candidates(), aim: 0.5)
+  } else {
+    group = @suspects.remove(0)
+    @check_cut(pool, group[..group.size - 1], aim: @fail_chance(group) / 2.0)
+    other_half = group[pool.items.size..]
+  }
+
+  items = pool.items.filter_map(item => item.to_int())
+  @waiting.retain(item => not items.has(item))
+  @running.push(Running { number: pool.number, items, other_half })
+}
+
+// The items that a new pool may take, in the order that it takes them.
+fn Model.candidates(self) -> List<Int> {
+  isolation_rate = (3.0 - F64(5).sqrt()) / 2.0
+  oldest = @waiting.min() else panic("something waits")
+  if @rate(oldest) >= isolation_rate { return [oldest] }
+
+  safe = @waiting.filter(item => item != oldest and @rate(item) < isolation_rate)
+  [oldest] + safe.sorted_by(item => (@rate(item), item)).first_items(@limit - 1)
+}
+
+// The pool has to be the first few items, and no other number may fail with a chance nearer the
+// aim.
+fn Model.check_cut(self, pool: Pool, items: [Int], aim: F64) {
+  expect not pool.items.is_empty()
+  expect pool.items == items.first_items(pool.items.size).map(item => "{item}")
+
+  miss = (@fail_chance(items[..pool.items.size]) - aim).abs()
+  for size in 1..=items.size {
+    expect miss <= (@fail_chance(items[..size]) - aim).abs() + rounding
+  }
+}
+
+fn Model.finish_test(edit self, pick: Int, has_failed: Bool) {
+  if @running.is_empty() { return }
+  pool = @running.remove(pick % @running.size)
+  verdicts = @planner.report(pool.number, if has_failed { :failed } else { :passed })
+
+  var found = List<(Int, Bool)>()
+  if has_failed {
+    @waiting += pool.other_half
+  } else {
+    found = pool.items.map(item => (item, false))
+  }
+
+  group = if has_failed { pool.items } else { pool.other_half }
+  if group is [item] { found.push((item, true)) } else if group.size > 1 { @suspects.push(group) }
+
+  expect verdicts.map(verdict => (verdict.item, verdict.finding == :bad))
+    == found.map(((item, is_bad)) => ("{item}", is_bad))
+  for (item, is_bad) in found {
+    edit tally = @tallies.get_or_insert(@classes[item], Tally {})
+    if tally.bad >= 32 { tally = Tally { good: tally.good / 2, bad: tally.bad / 2 } }
+    if is_bad { tally.bad += 1 } else { tally.good += 1 }
+  }
+
+  expect @planner.tallies() == @tallies
+  for (item, _) in found { expect @planner.rate(@classes[item]) == @rate(item) }
+}
+
+type Class = red | green | blue
+type SmallLimit = Int where 1 <= it <= 9
+type BadCount = Int where 0 <= it <= 40
+type Step = submit(Class) | set_tally(Class, u8, BadCount) | start | finish(u8, Bool)
+
+test "any order of calls gets the model's pools and rates" (
+  limit: SmallLimit,
+  start: List<Class>,
+  steps: List<Step>,
+) {
+  var model = Model.new(limit)
+  for step in start.map(class => Step.submit(class)) + steps + [Step.start] {
+    match step {
+      :submit(class) => model.submit(class.name)
+      :set_tally(class, good, bad) => model.set_tally(class.name, Tally { good, bad })
+      :start => model.start_test()
+      :finish(pick, has_failed) => model.finish_test(pick, has_failed)
+    }
+  }
+}
+
+test "so does a long day with six testers, in which tallies are set by hand" (seed: u32) {
+  var rng = random.new(seed), model = Model.new(16)
+  for _ in 0..300 {
+    for _ in 0..rng.below(4) { model.submit("class {rng.below(4)}") }
+    if rng.chance(0.05) {
+      model.set_tally("class {rng.below(5)}", Tally { good: rng.below(300), bad: rng.below(40) })
+    }
+
+    if model.running.size < 6 { model.start_test() }
+    if rng.chance(0.7) { model.finish_test(rng.below(6), has_failed: rng.chance(0.5)) }
+  }
+}
