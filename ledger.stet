@@ -3,6 +3,8 @@
 // Every verdict is decided here. The ledger knows nothing about risk: its caller chooses who shares
 // a pool and where a split falls, and no such choice can make a verdict wrong.
 
+must not panic
+
 // The most items that one test can take.
 pub type PoolLimit = Int where it >= 1
 
@@ -68,6 +70,9 @@ pub type Ledger {
 }
   claim @waiting == count_waiting(@statuses)
   claim @proposed <= @numbered
+
+  // Each number stands for something that's stored, so memory runs out before the numbers do.
+  claim @numbered == @groups.size + @tests.size
   claim every number in @proposed..@numbered { @groups.has(number) }
   claim every number, _ in @tests { 0 <= number < @proposed and not @groups.has(number) }
 
