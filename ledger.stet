@@ -343,6 +343,10 @@ fn has_repeats(items: [Text]) -> Bool {
 
 pub spec fn Ledger.is_waiting(self, item: Text) -> Bool { @statuses.get(item) is some(:waiting) }
 
+pub spec fn Ledger.is_undecided(self, item: Text) -> Bool {
+  @statuses.has(item) and @verdict(item) is none
+}
+
 // The suspects that were left out of this unreported pool.
 pub spec fn Ledger.other_half(self, number: Int) -> [Text] {
   if @groups.get(number) is some(group) { group.members[group.pool_size..] } else { [] }

@@ -6,9 +6,10 @@
 
 pub module
 
+import ./backlog { Backlog }
 import ./ledger { Ledger }
-import ./queue { Queue, Ticket }
-import ./rates { Rates }
+import ./queue { Ticket }
+import ./rates
 import ./risk
 
 pub type Count = rates.Count
@@ -21,13 +22,10 @@ pub type Tally = rates.Tally
 pub type Test = ledger.Test
 pub type Verdict = ledger.Verdict
 
-pub type Planner {
-  ledger: Ledger,
-  rates: Rates = Rates.new(),
-  queue: Queue = Queue.new(),
-  // Each item that has no verdict yet has a ticket here, whether or not it's in the queue.
-  tickets: Map<Text, Ticket> = Map(),
-}
+pub type Planner { ledger: Ledger, backlog: Backlog = Backlog.new() }
+  // The backlog and the ledger agree on which items have no verdict yet.
+  claim every item: Text { @backlog.tickets.has(item) == @ledger.is_undecided(item) }
+
   // No item is ever dropped, and no verdict or reported test is ever changed.
   claim every pub method {
     @limit() == (old self).limit()
@@ -45,6 +43,7 @@ pub type Planner {
 export fn Planner.new(max_pool_size: PoolLimit) -> Planner {
   claim result.limit() == max_pool_size and result.unsplit_count() == 0
   claim every item: Text { not result.has(item) }
+  claim result.undecided_count() == 0
   claim every number: Int {
     result.reported(number) is none and result.unreported(number) is none
   }
@@ -59,11 +58,11 @@ export fn Planner.submit(edit self, item: Str, class: Str) fails Refusal {
   claim if fails { identical(self, old self) } else { @is_waiting(item) }
   claim every other: Text { other == item or @has(other) == (old self).has(other) }
   claim ledger.settles_nothing(old @ledger, @ledger)
+  claim if succeeds { @undecided_count() == (old self).undecided_count() + 1 }
 
   ticket = Ticket { item, class, arrival: @ledger.statuses.size }
   @ledger.admit(item)
-  @tickets[item] = ticket
-  @enqueue(item)
+  @backlog.admit(ticket)
 }
 
 // Proposes a pool to test. Call it again before you report to test several at once, since pools
@@ -72,6 +71,7 @@ export fn Planner.submit(edit self, item: Str, class: Str) fails Refusal {
 export fn Planner.next_pool(edit self) -> Pool? {
   claim ledger.settles_nothing(old @ledger, @ledger)
   claim every item: Text { @has(item) == (old self).has(item) }
+  claim @undecided_count() == (old self).undecided_count()
   claim if result is some(pool) {
     1 <= pool.items.size <= @limit()
       and ledger.are_distinct(pool.items)
@@ -100,7 +100,7 @@ export fn Planner.next_pool(edit self) -> Pool? {
   }
 
   if @ledger.next_suspects() is some(suspects) {
-    size = risk.first_half_size(suspects.map(item => @rate(@tickets[item].class)))
+    size = risk.first_half_size(suspects.map(item => @backlog.rate_of(item)))
     return @ledger.propose_half(size)
   }
 
@@ -109,7 +109,7 @@ export fn Planner.next_pool(edit self) -> Pool? {
   if @ledger.waiting == 0 { return none }
 
   // allow(slow-guard): the queue isn't proved, so the ledger checks each pool that it chooses.
-  @ledger.propose_waiting(@queue.take_pool(@ledger.limit))
+  @ledger.propose_waiting(@backlog.take_pool(@ledger.limit))
 }
 
 // Records how a proposed pool's test went, and returns the verdicts that this settles. Pools can
@@ -120,6 +120,9 @@ export fn Planner.report(edit self, number: Int, outcome: Outcome) -> List<Verdi
   claim if succeeds { ledger.records(old @ledger, @ledger, number, outcome) }
   claim if succeeds { ledger.settles(old @ledger, @ledger, result) }
   claim if succeeds { ledger.narrows(old @ledger, @ledger, number, result) }
+  claim if succeeds {
+    @undecided_count() == (old self).undecided_count() - result.size
+  }
 
   // When a half fails, the other half waits for a pool again.
   claim if succeeds and outcome == :failed {
@@ -127,8 +130,18 @@ export fn Planner.report(edit self, number: Int, outcome: Outcome) -> List<Verdi
   }
 
   progress = @ledger.report(number, outcome)
-  for verdict in progress.verdicts { @learn_from(verdict) }
-  for item in progress.returned { @enqueue(item) }
+  for at, verdict in progress.verdicts {
+    invariant @backlog.tickets.size == old @backlog.tickets.size - at
+    invariant every item: Text {
+      @backlog.tickets.has(item)
+        == ((old @backlog.tickets).has(item)
+          and not (any done in 0..at { progress.verdicts[done].item == item }))
+    }
+
+    @backlog.settle(verdict.item, is_bad: verdict.finding == :bad)
+  }
+
+  for item in progress.returned { @backlog.enqueue(item) }
   progress.verdicts
 }
 
@@ -137,7 +150,11 @@ export fn Planner.report(edit self, number: Int, outcome: Outcome) -> List<Verdi
 export fn Planner.unreported_pools(self) -> List<Pool> { @ledger.unreported_pools() }
 
 // The number of submitted items that have no verdict yet.
-export fn Planner.undecided_count(self) -> Size { @tickets.size }
+export fn Planner.undecided_count(self) -> Size {
+  claim (result == 0) == every item: Text { not @has(item) or @verdict(item) is not none }
+
+  @backlog.tickets.size
+}
 
 // Returns an item's verdict, or none if it doesn't have one yet or was never submitted.
 export fn Planner.verdict(self, item: Str) -> Verdict? { @ledger.verdict(item) }
@@ -146,29 +163,18 @@ export fn Planner.verdict(self, item: Str) -> Verdict? { @ledger.verdict(item) }
 export fn Planner.reported(self, number: Int) -> Test? { @ledger.tests.get(number) }
 
 // The estimated chance that an item of this class is bad.
-export fn Planner.rate(self, class: Str) -> F64 { @rates.of(class) }
+export fn Planner.rate(self, class: Str) -> F64 { @backlog.rates.of(class) }
 
 // Returns the counts behind each class's rate, which you can save and give to a later planner.
-export fn Planner.tallies(self) -> Map<Text, Tally> { @rates.tallies }
+export fn Planner.tallies(self) -> Map<Text, Tally> { @backlog.rates.tallies }
 
 // Replaces the counts behind a class's rate, with saved ones or with what you know of the class.
 export fn Planner.set_tally(edit self, class: Str, tally: Tally) {
-  claim @rates.tallies.get(class) == tally and rates.only_changes(old @rates, @rates, class)
+  claim @backlog.rates.tallies.get(class) == tally
+  claim rates.only_changes(old @backlog.rates, @backlog.rates, class)
   claim identical(@ledger, old @ledger)
 
-  @rates.set(class, tally)
-  @queue.set_risk(class, @rate(class))
-}
-
-fn Planner.enqueue(edit self, item: Str) {
-  ticket = @tickets[item]
-  @queue.add(ticket, @rate(ticket.class))
-}
-
-fn Planner.learn_from(edit self, verdict: Verdict) {
-  ticket = @tickets.swap_remove(verdict.item) else panic("an item only gets one verdict")
-  @rates.record(ticket.class, is_bad: verdict.finding == :bad)
-  @queue.set_risk(ticket.class, @rate(ticket.class))
+  @backlog.set_tally(class, tally)
 }
 
 // The claims above are written in these terms.
