@@ -9,9 +9,16 @@ pub type Backlog {
   pub readonly rates: Rates = Rates.new(),
   // Each item has a ticket here, whether or not it's in the queue.
   pub readonly tickets: Map<Text, Ticket> = Map(),
-  queue: Queue = Queue.new(),
+  pub readonly queue: Queue = Queue.new(),
 }
   claim every item, ticket in @tickets { ticket.item == item }
+  claim every item, ticket in @tickets {
+    every other, its_ticket in @tickets { other == item or its_ticket.arrival != ticket.arrival }
+  }
+
+  claim every item: Text {
+    if @queue.tickets.get(item) is some(ticket) { @tickets.get(item) == ticket }
+  }
 
 pub fn Backlog.new() -> Backlog { Backlog {} }
 
@@ -22,12 +29,18 @@ pub fn Backlog.rate_of(self, item: Str) -> F64 {
 }
 
 pub fn Backlog.admit(edit self, ticket: Ticket) {
+  proved require not @tickets.has(ticket.item)
+  proved require every _, earlier in @tickets { earlier.arrival < ticket.arrival }
+
   @tickets[ticket.item] = ticket
   @enqueue(ticket.item)
 }
 
 pub fn Backlog.enqueue(edit self, item: Str) {
-  proved require @tickets.has(item)
+  proved require @tickets.has(item) and not @is_queued(item)
+  claim every other: Text {
+    @is_queued(other) == (other == item or (old self).is_queued(other))
+  }
 
   ticket = @tickets[item]
   @queue.add(ticket, @rates.of(ticket.class))
@@ -41,7 +54,8 @@ pub fn Backlog.take_pool(edit self, limit: Int) -> List<Text> {
 
 // Drops an item that has got its verdict, and learns from that.
 pub fn Backlog.settle(edit self, item: Str, is_bad: Bool) {
-  proved require @tickets.has(item)
+  proved require @tickets.has(item) and not @is_queued(item)
+  claim identical(@queue.tickets, old @queue.tickets)
   claim not @tickets.has(item) and @tickets.size == old @tickets.size - 1
   claim every other: Text {
     other == item or @tickets.get(other) == (old @tickets).get(other)
@@ -56,3 +70,5 @@ pub fn Backlog.set_tally(edit self, class: Str, tally: Tally) {
   @rates.set(class, tally)
   @queue.set_risk(class, @rates.of(class))
 }
+
+pub spec fn Backlog.is_queued(self, item: Text) -> Bool { @queue.tickets.has(item) }

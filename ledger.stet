@@ -167,6 +167,7 @@ pub fn Ledger.report(edit self, number: Int, outcome: Outcome) -> Progress fails
   claim if succeeds { records(old self, self, number, outcome) }
   claim if succeeds { settles(old self, self, result.verdicts) }
   claim if succeeds { narrows(old self, self, number, result.verdicts) }
+  claim @statuses.size == old @statuses.size
 
   // Exactly the other half of a failed pool goes back to wait.
   claim if succeeds {
@@ -175,6 +176,11 @@ pub fn Ledger.report(edit self, number: Int, outcome: Outcome) -> Progress fails
     } else {
       result.returned.is_empty()
     }
+  }
+
+  claim if succeeds {
+    are_distinct(result.returned)
+      and every item in result.returned { not (old self).is_waiting(item) }
   }
 
   claim if succeeds {

@@ -23,8 +23,10 @@ pub type Test = ledger.Test
 pub type Verdict = ledger.Verdict
 
 pub type Planner { ledger: Ledger, backlog: Backlog = Backlog.new() }
-  // The backlog and the ledger agree on which items have no verdict yet.
+  // The backlog and the ledger agree on which items have no verdict yet, and which of those wait.
   claim every item: Text { @backlog.tickets.has(item) == @ledger.is_undecided(item) }
+  claim every item: Text { @backlog.is_queued(item) == @ledger.is_waiting(item) }
+  claim every _, ticket in @backlog.tickets { ticket.arrival < @ledger.statuses.size }
 
   // No item is ever dropped, and no verdict or reported test is ever changed.
   claim every pub method {
@@ -131,6 +133,8 @@ export fn Planner.report(edit self, number: Int, outcome: Outcome) -> List<Verdi
 
   progress = @ledger.report(number, outcome)
   for at, verdict in progress.verdicts {
+    invariant identical(@backlog.queue.tickets, old @backlog.queue.tickets)
+    invariant every item, ticket in @backlog.tickets { (old @backlog.tickets).get(item) == ticket }
     invariant @backlog.tickets.size == old @backlog.tickets.size - at
     invariant every item: Text {
       @backlog.tickets.has(item)
@@ -141,7 +145,15 @@ export fn Planner.report(edit self, number: Int, outcome: Outcome) -> List<Verdi
     @backlog.settle(verdict.item, is_bad: verdict.finding == :bad)
   }
 
-  for item in progress.returned { @backlog.enqueue(item) }
+  for at, item in progress.returned {
+    invariant every other: Text {
+      @backlog.is_queued(other)
+        == ((old @backlog).is_queued(other) or progress.returned[..at].has(other))
+    }
+
+    @backlog.enqueue(item)
+  }
+
   progress.verdicts
 }
 

@@ -3,54 +3,100 @@
 // A pool starts with the oldest item, so that nothing waits forever, and is filled with the safest
 // ones. All the items of a class share a risk, so each class has a line of its own and only the
 // front of each line is ranked. A change of risk then costs the same however many items wait.
-import sorted { SortedMap, SortedSet }
+import ./fronts { Fronts, Rank }
 import ./risk
 
 // `arrival` counts submissions. An item that comes back keeps it, and so keeps its place.
 pub data Ticket { item: Text, class: Text, arrival: Int }
 
 type Line { risk: F64, tickets: Heap<Ticket> = Heap() }
-
-// A risk's bits, which sort as the risk does, and then an arrival.
-type Rank = (u64, Int)
+  claim every ticket: Ticket { @tickets.items().count_of(ticket) <= 1 }
 
 pub type Queue {
   // A class only has a line while it has items waiting.
   lines: Map<Text, Line> = Map(),
-  // These have an entry for the front of each line. The first gives its class by its arrival.
-  fronts_by_age: SortedMap<Int, Text> = SortedMap.new(),
-  fronts_by_risk: SortedSet<Rank> = SortedSet.new(),
+  fronts: Fronts = Fronts.new(),
+  // The ticket of each item that waits.
+  pub readonly tickets: ProofOnly<SpecMap<Text, Ticket>> = proof_only(SpecMap<Text, Ticket>()),
+}
+  // Each ticket is in its class's line, and the lines have no others.
+  claim every item: Text {
+    if @tickets.get(item) is some(ticket) {
+      ticket.item == item and @lines.get(ticket.class) is some(line) and line.has(ticket)
+    }
+  }
+  claim every class, line in @lines {
+    every ticket: Ticket {
+      if line.has(ticket) {
+        ticket.class == class and @tickets.get(ticket.item) == ticket
+      }
+    }
+  }
+
+  // No two tickets arrived together, so one front can't take another's place in a ranking.
+  claim every item: Text {
+    every other: Text {
+      if @tickets.get(item) is some(one) and @tickets.get(other) is some(two) {
+        item == other or one.arrival != two.arrival
+      }
+    }
+  }
+
+  // Each line's front is ranked, and nothing else is.
+  claim every _, line in @lines { not line.tickets.is_empty() }
+  claim every class: Text { @fronts.ranks.get(class) == @lines.get(class)?.rank() }
+  claim @fronts.count() == @lines.size
+
+pub fn Queue.new() -> Queue {
+  claim every item: Text { not result.tickets.has(item) }
+
+  Queue {}
 }
 
-pub fn Queue.new() -> Queue { Queue {} }
-
 pub fn Queue.add(edit self, ticket: Ticket, class_risk: F64) {
-  @unrank(ticket.class)
+  proved require not @tickets.has(ticket.item)
+  proved require every item: Text { @tickets.get(item)?.arrival != ticket.arrival }
+  claim @tickets == (old @tickets).with_entry(ticket.item, ticket)
+  claim never panics
+
   edit line = @lines.get_or_insert(ticket.class, Line { risk: class_risk })
+  if line.rank() is some(rank) { @fronts.remove(ticket.class, rank) }
   line.risk = class_risk
-  line.tickets.push(ticket, is_older)
-  @rank(ticket.class)
+  line.push(ticket)
+  @fronts.add(ticket.class, line.rank() else never)
+  @tickets = proof_only(@tickets.with_entry(ticket.item, ticket))
 }
 
 pub fn Queue.set_risk(edit self, class: Str, class_risk: F64) {
-  if not @lines.has(class) { return }
-  @unrank(class)
-  @lines[class].risk = class_risk
-  @rank(class)
+  claim identical(@tickets, old @tickets)
+  claim never panics
+
+  edit line = @lines.get(class) else return
+  @fronts.remove(class, line.rank() else never)
+  line.risk = class_risk
+  @fronts.add(class, line.rank() else never)
 }
 
 // Removes and returns the items of the next pool. There are none only if the queue is empty.
 pub fn Queue.take_pool(edit self, limit: Int) -> List<Text> {
   require limit >= 1
   claim result.size <= limit
+  claim if result.is_empty() {
+    every item: Text { not (old @tickets).has(item) }
+  }
 
-  oldest = @fronts_by_age.first()?.value else return []
+  claim was_taken(old self, self, result)
+  claim never panics
+
+  oldest = @fronts.oldest_class() else return []
   var pool_risk = @lines[oldest].risk
   var items: List<Text> = [@take_front(oldest)]
   if risk.is_risky(pool_risk) { return items }
 
   while items.size < limit {
-    safest = @safest_class() else break
+    invariant was_taken(old self, self, items)
+
+    safest = @fronts.safest_class() else break
     item_risk = @lines[safest].risk
     if not risk.should_join(pool_risk, item_risk) { break }
     pool_risk = risk.combined(pool_risk, item_risk)
@@ -60,35 +106,53 @@ pub fn Queue.take_pool(edit self, limit: Int) -> List<Text> {
   items
 }
 
-fn Queue.safest_class(self) -> Text? {
-  (_, arrival) = try @fronts_by_risk.first()
-  @fronts_by_age.get(arrival) else panic("both rankings have every front")
-}
-
 fn Queue.take_front(edit self, class: Str) -> Text {
-  @unrank(class)
-  ticket = @lines[class].tickets.pop(is_older) else panic("a line is never empty")
-  if @lines[class].tickets.is_empty() { _ = @lines.swap_remove(class) }
-  @rank(class)
+  proved require @lines.has(class)
+  claim (old @tickets).has(result) and @tickets == (old @tickets).without(result)
+  claim never panics
+
+  edit line = @lines[class]
+  @fronts.remove(class, line.rank() else never)
+  ticket = line.pop()
+  if line.rank() is some(rank) { @fronts.add(class, rank) } else { _ = @lines.swap_remove(class) }
+  @tickets = proof_only(@tickets.without(ticket.item))
   ticket.item
 }
 
-// Every change to a line comes between `unrank` and `rank`.
-fn Queue.unrank(edit self, class: Str) {
-  rank = @front_rank(class) else return
-  _ = @fronts_by_age.remove(rank.1)
-  _ = @fronts_by_risk.remove(rank)
+fn Line.rank(self) -> Rank? { (@risk.bits(), (try @tickets.peek()).arrival) }
+
+fn Line.push(edit self, ticket: Ticket) {
+  proved require not @has(ticket)
+  claim every other: Ticket { @has(other) == (other == ticket or (old self).has(other)) }
+
+  @tickets.push(ticket, is_older)
 }
 
-fn Queue.rank(edit self, class: Str) {
-  rank = @front_rank(class) else return
-  _ = @fronts_by_age.put(rank.1, class)
-  _ = @fronts_by_risk.add(rank)
-}
+fn Line.pop(edit self) -> Ticket {
+  proved require not @tickets.is_empty()
+  claim (old self).has(result)
+  claim every other: Ticket { @has(other) == (other != result and (old self).has(other)) }
 
-fn Queue.front_rank(self, class: Str) -> Rank? {
-  line = try @lines.get(class)
-  (line.risk.bits(), (try line.tickets.peek()).arrival)
+  @tickets.pop(is_older) else never
 }
 
 fn is_older(a: Ticket, b: Ticket) -> Bool { a.arrival < b.arrival }
+
+// The claims above are written in these terms.
+
+spec fn Line.has(self, ticket: Ticket) -> Bool { @tickets.items().has(ticket) }
+
+// Whether these items were waiting and have been taken, once each, and all the others still wait.
+pub spec fn was_taken(before: Queue, after: Queue, items: [Text]) -> Bool {
+  (every i in 0..items.size {
+    every j in 0..i { items[i] != items[j] }
+  })
+    and (every item in items { before.tickets.has(item) })
+    and every item: Text {
+      if items.has(item) {
+        not after.tickets.has(item)
+      } else {
+        after.tickets.get(item) == before.tickets.get(item)
+      }
+    }
+}
