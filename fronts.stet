@@ -32,8 +32,8 @@ pub fn Fronts.add(edit self, class: Str, rank: Rank) {
   require @count() < 1 << 48
   proved require not @ranks.has(class)
   proved require every other: Text { @ranks.get(other)?.1 != rank.1 }
-  claim @ranks == (old @ranks).with_entry(class, rank) and @count() == (old self).count() + 1
   claim never panics
+  claim @ranks == (old @ranks).with_entry(class, rank) and @count() == (old self).count() + 1
 
   _ = @by_age.put(rank.1, class)
   _ = @by_risk.put(rank, ())

@@ -139,7 +139,7 @@ pub fn Ledger.next_suspects(self) -> [Text]? {
 pub fn Ledger.propose_waiting(edit self, items: [Text]) -> Pool {
   require @next_suspects() is none
   require 1 <= items.size <= @limit
-  require @are_waiting(items) and not has_repeats(items)
+  proved require @are_waiting(items) and are_distinct(items)
 
   number = @numbered
   set_all(edit @statuses, items, :held(number))
@@ -302,10 +302,6 @@ fn Ledger.decide(edit self, verdict: Verdict) {
   @waiting -= 1
 }
 
-fn Ledger.are_waiting(self, items: [Text]) -> Bool {
-  items.all(item => @statuses.get(item) is some(:waiting))
-}
-
 fn set_all(edit statuses: Map<Text, Status>, items: [Text], status: Status) {
   spec were_waiting = every item in items { (old statuses).get(item) is some(:waiting) }
   spec were_held = every item in items { (old statuses).get(item) is some(:held(_)) }
@@ -332,22 +328,13 @@ fn set_all(edit statuses: Map<Text, Status>, items: [Text], status: Status) {
   }
 }
 
-fn has_repeats(items: [Text]) -> Bool {
-  claim result != are_distinct(items)
-
-  var seen = Set<Text>()
-  for at, item in items {
-    invariant every other: Text { seen.has(other) == items[..at].has(other) }
-
-    if not seen.add(item) { return true }
-  }
-
-  false
-}
-
 // The claims above are written in these terms.
 
 pub spec fn Ledger.is_waiting(self, item: Text) -> Bool { @statuses.get(item) is some(:waiting) }
+
+pub spec fn Ledger.are_waiting(self, items: [Text]) -> Bool {
+  every item in items { @is_waiting(item) }
+}
 
 pub spec fn Ledger.is_undecided(self, item: Text) -> Bool {
   @statuses.has(item) and @verdict(item) is none

@@ -6,6 +6,11 @@
 
 pub module
 
+// A panic would cost the caller all the work in progress. `must not panic` can't see that a
+// SortedMap never fills up, so each export claims that for itself.
+must only panic explicitly
+must terminate
+
 import ./backlog { Backlog }
 import ./ledger { Ledger }
 import ./queue { Ticket }
@@ -43,6 +48,7 @@ pub type Planner { ledger: Ledger, backlog: Backlog = Backlog.new() }
   }
 
 export fn Planner.new(max_pool_size: PoolLimit) -> Planner {
+  claim never panics
   claim result.limit() == max_pool_size and result.unsplit_count() == 0
   claim every item: Text { not result.has(item) }
   claim result.undecided_count() == 0
@@ -56,6 +62,7 @@ export fn Planner.new(max_pool_size: PoolLimit) -> Planner {
 // Queues an item under a name that this planner hasn't seen before. Its class is any label that it
 // shares with items that are about as likely to be bad.
 export fn Planner.submit(edit self, item: Str, class: Str) fails Refusal {
+  claim never panics
   claim fails == (old self).has(item)
   claim if fails { identical(self, old self) } else { @is_waiting(item) }
   claim every other: Text { other == item or @has(other) == (old self).has(other) }
@@ -71,6 +78,7 @@ export fn Planner.submit(edit self, item: Str, class: Str) fails Refusal {
 // that are out together share no items. It returns none if there's nothing to test until you
 // report a pool or submit an item.
 export fn Planner.next_pool(edit self) -> Pool? {
+  claim never panics
   claim ledger.settles_nothing(old @ledger, @ledger)
   claim every item: Text { @has(item) == (old self).has(item) }
   claim @undecided_count() == (old self).undecided_count()
@@ -106,17 +114,15 @@ export fn Planner.next_pool(edit self) -> Pool? {
     return @ledger.propose_half(size)
   }
 
-  // The ledger says whether anything waits, so a slip in the queue couldn't quietly lose an item.
   proof @ledger.is_done_when_idle()
   if @ledger.waiting == 0 { return none }
-
-  // allow(slow-guard): the queue isn't proved, so the ledger checks each pool that it chooses.
   @ledger.propose_waiting(@backlog.take_pool(@ledger.limit))
 }
 
 // Records how a proposed pool's test went, and returns the verdicts that this settles. Pools can
 // be reported in any order.
 export fn Planner.report(edit self, number: Int, outcome: Outcome) -> List<Verdict> fails Refusal {
+  claim never panics
   claim fails == ((old self).unreported(number) is none)
   claim if fails { identical(self, old self) }
   claim if succeeds { ledger.records(old @ledger, @ledger, number, outcome) }
@@ -159,29 +165,51 @@ export fn Planner.report(edit self, number: Int, outcome: Outcome) -> List<Verdi
 
 // Returns the pools that were proposed and haven't been reported, oldest first. If a test was lost
 // or gave no clear answer, run it again, since its items get no verdict until it's reported.
-export fn Planner.unreported_pools(self) -> List<Pool> { @ledger.unreported_pools() }
+export fn Planner.unreported_pools(self) -> List<Pool> {
+  claim never panics
+
+  @ledger.unreported_pools()
+}
 
 // The number of submitted items that have no verdict yet.
 export fn Planner.undecided_count(self) -> Size {
+  claim never panics
   claim (result == 0) == every item: Text { not @has(item) or @verdict(item) is not none }
 
   @backlog.tickets.size
 }
 
 // Returns an item's verdict, or none if it doesn't have one yet or was never submitted.
-export fn Planner.verdict(self, item: Str) -> Verdict? { @ledger.verdict(item) }
+export fn Planner.verdict(self, item: Str) -> Verdict? {
+  claim never panics
+
+  @ledger.verdict(item)
+}
 
 // Returns the items and outcome of a pool that has been reported, such as one that a verdict names.
-export fn Planner.reported(self, number: Int) -> Test? { @ledger.tests.get(number) }
+export fn Planner.reported(self, number: Int) -> Test? {
+  claim never panics
+
+  @ledger.tests.get(number)
+}
 
 // The estimated chance that an item of this class is bad.
-export fn Planner.rate(self, class: Str) -> F64 { @backlog.rates.of(class) }
+export fn Planner.rate(self, class: Str) -> F64 {
+  claim never panics
+
+  @backlog.rates.of(class)
+}
 
 // Returns the counts behind each class's rate, which you can save and give to a later planner.
-export fn Planner.tallies(self) -> Map<Text, Tally> { @backlog.rates.tallies }
+export fn Planner.tallies(self) -> Map<Text, Tally> {
+  claim never panics
+
+  @backlog.rates.tallies
+}
 
 // Replaces the counts behind a class's rate, with saved ones or with what you know of the class.
 export fn Planner.set_tally(edit self, class: Str, tally: Tally) {
+  claim never panics
   claim @backlog.rates.tallies.get(class) == tally
   claim rates.only_changes(old @backlog.rates, @backlog.rates, class)
   claim identical(@ledger, old @ledger)

@@ -61,6 +61,7 @@ pub fn test_everything(
   limit: PoolLimit,
 ) -> Planner {
   require classes.size == items.size
+  claim never panics
   claim terminates
   claim succeeds and every item in items {
     result.verdict(item) is some(verdict) and (verdict.finding == :bad) == bad.has(item)

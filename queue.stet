@@ -56,8 +56,8 @@ pub fn Queue.new() -> Queue {
 pub fn Queue.add(edit self, ticket: Ticket, class_risk: F64) {
   proved require not @tickets.has(ticket.item)
   proved require every item: Text { @tickets.get(item)?.arrival != ticket.arrival }
-  claim @tickets == (old @tickets).with_entry(ticket.item, ticket)
   claim never panics
+  claim @tickets == (old @tickets).with_entry(ticket.item, ticket)
 
   edit line = @lines.get_or_insert(ticket.class, Line { risk: class_risk })
   if line.rank() is some(rank) { @fronts.remove(ticket.class, rank) }
@@ -68,8 +68,8 @@ pub fn Queue.add(edit self, ticket: Ticket, class_risk: F64) {
 }
 
 pub fn Queue.set_risk(edit self, class: Str, class_risk: F64) {
-  claim identical(@tickets, old @tickets)
   claim never panics
+  claim identical(@tickets, old @tickets)
 
   edit line = @lines.get(class) else return
   @fronts.remove(class, line.rank() else never)
@@ -80,13 +80,13 @@ pub fn Queue.set_risk(edit self, class: Str, class_risk: F64) {
 // Removes and returns the items of the next pool. There are none only if the queue is empty.
 pub fn Queue.take_pool(edit self, limit: Int) -> List<Text> {
   require limit >= 1
+  claim never panics
   claim result.size <= limit
   claim if result.is_empty() {
     every item: Text { not (old @tickets).has(item) }
   }
 
   claim was_taken(old self, self, result)
-  claim never panics
 
   oldest = @fronts.oldest_class() else return []
   var pool_risk = @lines[oldest].risk
@@ -108,8 +108,8 @@ pub fn Queue.take_pool(edit self, limit: Int) -> List<Text> {
 
 fn Queue.take_front(edit self, class: Str) -> Text {
   proved require @lines.has(class)
-  claim (old @tickets).has(result) and @tickets == (old @tickets).without(result)
   claim never panics
+  claim (old @tickets).has(result) and @tickets == (old @tickets).without(result)
 
   edit line = @lines[class]
   @fronts.remove(class, line.rank() else never)
