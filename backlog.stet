@@ -20,6 +20,11 @@ pub type Backlog {
     if @queue.tickets.get(item) is some(ticket) { @tickets.get(item) == ticket }
   }
 
+  // The queue's copy of a rate is never out of date.
+  claim every class: Text {
+    if @queue.risk_of(class) is some(class_risk) { identical(class_risk, @rates.of(class)) }
+  }
+
 pub fn Backlog.new() -> Backlog { Backlog {} }
 
 pub fn Backlog.rate_of(self, item: Str) -> F64 {

@@ -140,6 +140,7 @@ pub fn Ledger.propose_waiting(edit self, items: [Text]) -> Pool {
   require @next_suspects() is none
   require 1 <= items.size <= @limit
   proved require @are_waiting(items) and are_distinct(items)
+  claim @statuses.size == old @statuses.size
 
   number = @numbered
   set_all(edit @statuses, items, :held(number))

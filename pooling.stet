@@ -47,6 +47,15 @@ pub type Planner { ledger: Ledger, backlog: Backlog = Backlog.new() }
       }
   }
 
+  // An item keeps its class and its place in the order of arrival until it has its verdict.
+  claim every pub method {
+    every item: Text {
+      if (old self).ticket(item) is some(ticket) {
+        @verdict(item) is not none or @ticket(item) == ticket
+      }
+    }
+  }
+
 export fn Planner.new(max_pool_size: PoolLimit) -> Planner {
   claim never panics
   claim result.limit() == max_pool_size and result.unsplit_count() == 0
@@ -68,6 +77,7 @@ export fn Planner.submit(edit self, item: Str, class: Str) fails Refusal {
   claim every other: Text { other == item or @has(other) == (old self).has(other) }
   claim ledger.settles_nothing(old @ledger, @ledger)
   claim if succeeds { @undecided_count() == (old self).undecided_count() + 1 }
+  claim if succeeds { @ticket(item)?.class == class }
 
   ticket = Ticket { item, class, arrival: @ledger.statuses.size }
   @ledger.admit(item)
@@ -97,6 +107,13 @@ export fn Planner.next_pool(edit self) -> Pool? {
   // Suspects come first, and their pool is smaller than they are.
   claim @unsplit_count() == max((old self).unsplit_count() - 1, 0)
   claim if result is some(pool) { pool.items.size <= (old self).largest_next_pool() }
+
+  // A new pool has no item whose class is at 38.2% or more, unless that item is alone.
+  claim if result is some(pool) and (old self).unsplit_count() == 0 and pool.items.size > 1 {
+    every item in pool.items {
+      @ticket(item) is some(ticket) and not (@rate(ticket.class) >= 0.382)
+    }
+  }
 
   // It doesn't stop until every item has its verdict, unless it's waiting for a report.
   claim if result is none {
@@ -221,6 +238,7 @@ export fn Planner.set_tally(edit self, class: Str, tally: Tally) {
 
 pub spec fn Planner.limit(self) -> Int { @ledger.limit }
 pub spec fn Planner.has(self, item: Text) -> Bool { @ledger.statuses.has(item) }
+spec fn Planner.ticket(self, item: Text) -> Ticket? { @backlog.tickets.get(item) }
 pub spec fn Planner.is_waiting(self, item: Text) -> Bool { @ledger.is_waiting(item) }
 pub spec fn Planner.unreported(self, number: Int) -> Pool? { @ledger.unreported_pool(number) }
 pub spec fn Planner.unsplit_count(self) -> Int { @ledger.unsplit_count() }

@@ -58,6 +58,7 @@ pub fn Queue.add(edit self, ticket: Ticket, class_risk: F64) {
   proved require every item: Text { @tickets.get(item)?.arrival != ticket.arrival }
   claim never panics
   claim @tickets == (old @tickets).with_entry(ticket.item, ticket)
+  claim has_new_risk(old self, self, ticket.class, class_risk)
 
   edit line = @lines.get_or_insert(ticket.class, Line { risk: class_risk })
   if line.rank() is some(rank) { @fronts.remove(ticket.class, rank) }
@@ -70,6 +71,7 @@ pub fn Queue.add(edit self, ticket: Ticket, class_risk: F64) {
 pub fn Queue.set_risk(edit self, class: Str, class_risk: F64) {
   claim never panics
   claim identical(@tickets, old @tickets)
+  claim has_new_risk(old self, self, class, class_risk)
 
   edit line = @lines.get(class) else return
   @fronts.remove(class, line.rank() else never)
@@ -86,7 +88,8 @@ pub fn Queue.take_pool(edit self, limit: Int) -> List<Text> {
     every item: Text { not (old @tickets).has(item) }
   }
 
-  claim was_taken(old self, self, result)
+  claim was_taken(old self, self, result) and keeps_risks(old self, self)
+  claim result.size == 1 or every item in result { (old self).is_safe(item) }
 
   oldest = @fronts.oldest_class() else return []
   var pool_risk = @lines[oldest].risk
@@ -94,7 +97,8 @@ pub fn Queue.take_pool(edit self, limit: Int) -> List<Text> {
   if risk.is_risky(pool_risk) { return items }
 
   while items.size < limit {
-    invariant was_taken(old self, self, items)
+    invariant was_taken(old self, self, items) and keeps_risks(old self, self)
+    invariant every item in items { (old self).is_safe(item) }
 
     safest = @fronts.safest_class() else break
     item_risk = @lines[safest].risk
@@ -109,7 +113,8 @@ pub fn Queue.take_pool(edit self, limit: Int) -> List<Text> {
 fn Queue.take_front(edit self, class: Str) -> Text {
   proved require @lines.has(class)
   claim never panics
-  claim (old @tickets).has(result) and @tickets == (old @tickets).without(result)
+  claim (old @tickets).get(result)?.class == class and @tickets == (old @tickets).without(result)
+  claim keeps_risks(old self, self)
 
   edit line = @lines[class]
   @fronts.remove(class, line.rank() else never)
@@ -155,4 +160,33 @@ pub spec fn was_taken(before: Queue, after: Queue, items: [Text]) -> Bool {
         after.tickets.get(item) == before.tickets.get(item)
       }
     }
+}
+
+// A class only has a risk here while it has items waiting.
+pub spec fn Queue.risk_of(self, class: Text) -> F64? { @lines.get(class)?.risk }
+
+pub spec fn Queue.is_safe(self, item: Text) -> Bool {
+  @tickets.get(item) is some(ticket)
+    and @risk_of(ticket.class) is some(class_risk)
+    and not risk.is_risky(class_risk)
+}
+
+// Whether each class that still has items waiting has the risk that it had.
+pub spec fn keeps_risks(before: Queue, after: Queue) -> Bool {
+  every class: Text {
+    after.risk_of(class) is none or identical(after.risk_of(class), before.risk_of(class))
+  }
+}
+
+// The same, except that this class has this risk.
+pub spec fn has_new_risk(before: Queue, after: Queue, class: Text, class_risk: F64) -> Bool {
+  every other: Text {
+    if after.risk_of(other) is some(found) {
+      if other == class {
+        identical(found, class_risk)
+      } else {
+        identical(some(found), before.risk_of(other))
+      }
+    }
+  }
 }
