@@ -51,7 +51,9 @@ pub fn Fronts.remove(edit self, class: Str, rank: Rank) {
 
 pub fn Fronts.oldest_class(self) -> Text? {
   claim if result is some(class) {
-    @ranks.has(class)
+    @ranks.get(class) is some(oldest) and every other: Text {
+      if @ranks.get(other) is some(rank) { oldest.1 <= rank.1 }
+    }
   } else {
     every class: Text { not @ranks.has(class) }
   }

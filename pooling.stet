@@ -78,6 +78,11 @@ export fn Planner.submit(edit self, item: Str, class: Str) fails Refusal {
   claim ledger.settles_nothing(old @ledger, @ledger)
   claim if succeeds { @undecided_count() == (old self).undecided_count() + 1 }
   claim if succeeds { @ticket(item)?.class == class }
+  claim if succeeds {
+    every other: Text {
+      if (old self).ticket(other) is not none { @arrival(other) < @arrival(item) }
+    }
+  }
 
   ticket = Ticket { item, class, arrival: @ledger.statuses.size }
   @ledger.admit(item)
@@ -107,6 +112,13 @@ export fn Planner.next_pool(edit self) -> Pool? {
   // Suspects come first, and their pool is smaller than they are.
   claim @unsplit_count() == max((old self).unsplit_count() - 1, 0)
   claim if result is some(pool) { pool.items.size <= (old self).largest_next_pool() }
+
+  // A new pool starts with the waiting item that was submitted first.
+  claim if result is some(pool) and (old self).unsplit_count() == 0 {
+    (old self).is_waiting(pool.items[0]) and every item: Text {
+      if (old self).is_waiting(item) { @arrival(pool.items[0]) <= @arrival(item) }
+    }
+  }
 
   // A new pool has no item whose class is at 38.2% or more, unless that item is alone.
   claim if result is some(pool) and (old self).unsplit_count() == 0 and pool.items.size > 1 {
@@ -239,6 +251,7 @@ export fn Planner.set_tally(edit self, class: Str, tally: Tally) {
 pub spec fn Planner.limit(self) -> Int { @ledger.limit }
 pub spec fn Planner.has(self, item: Text) -> Bool { @ledger.statuses.has(item) }
 spec fn Planner.ticket(self, item: Text) -> Ticket? { @backlog.tickets.get(item) }
+spec fn Planner.arrival(self, item: Text) -> Int { @ticket(item)?.arrival else -1 }
 pub spec fn Planner.is_waiting(self, item: Text) -> Bool { @ledger.is_waiting(item) }
 pub spec fn Planner.unreported(self, number: Int) -> Pool? { @ledger.unreported_pool(number) }
 pub spec fn Planner.unsplit_count(self) -> Int { @ledger.unsplit_count() }

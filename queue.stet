@@ -11,6 +11,7 @@ pub data Ticket { item: Text, class: Text, arrival: Int }
 
 type Line { risk: F64, tickets: Heap<Ticket> = Heap() }
   claim every ticket: Ticket { @tickets.items().count_of(ticket) <= 1 }
+  claim is_heap(@tickets.items(), is_older)
 
 pub type Queue {
   // A class only has a line while it has items waiting.
@@ -90,8 +91,10 @@ pub fn Queue.take_pool(edit self, limit: Int) -> List<Text> {
 
   claim was_taken(old self, self, result) and keeps_risks(old self, self)
   claim result.size == 1 or every item in result { (old self).is_safe(item) }
+  claim if result.first() is some(first) { (old self).is_oldest(first) }
 
   oldest = @fronts.oldest_class() else return []
+  proof @fronts_are_oldest()
   var pool_risk = @lines[oldest].risk
   var items: List<Text> = [@take_front(oldest)]
   if risk.is_risky(pool_risk) { return items }
@@ -99,6 +102,7 @@ pub fn Queue.take_pool(edit self, limit: Int) -> List<Text> {
   while items.size < limit {
     invariant was_taken(old self, self, items) and keeps_risks(old self, self)
     invariant every item in items { (old self).is_safe(item) }
+    invariant items.size >= 1 and (old self).is_oldest(items[0])
 
     safest = @fronts.safest_class() else break
     item_risk = @lines[safest].risk
@@ -115,6 +119,7 @@ fn Queue.take_front(edit self, class: Str) -> Text {
   claim never panics
   claim (old @tickets).get(result)?.class == class and @tickets == (old @tickets).without(result)
   claim keeps_risks(old self, self)
+  claim (old @tickets).get(result) == (old @lines)[class].tickets.peek()
 
   edit line = @lines[class]
   @fronts.remove(class, line.rank() else never)
@@ -135,7 +140,7 @@ fn Line.push(edit self, ticket: Ticket) {
 
 fn Line.pop(edit self) -> Ticket {
   proved require not @tickets.is_empty()
-  claim (old self).has(result)
+  claim (old @tickets).peek() == result
   claim every other: Ticket { @has(other) == (other != result and (old self).has(other)) }
 
   @tickets.pop(is_older) else never
@@ -188,5 +193,25 @@ pub spec fn has_new_risk(before: Queue, after: Queue, class: Text, class_risk: F
         identical(some(found), before.risk_of(other))
       }
     }
+  }
+}
+
+pub spec fn Queue.is_oldest(self, item: Text) -> Bool {
+  @tickets.get(item) is some(oldest) and every other: Text {
+    if @tickets.get(other) is some(ticket) { oldest.arrival <= ticket.arrival }
+  }
+}
+
+proof fn Queue.fronts_are_oldest(self) {
+  claim every item: Text {
+    if @tickets.get(item) is some(ticket) {
+      @fronts.ranks.get(ticket.class) is some(rank) and rank.1 <= ticket.arrival
+    }
+  }
+
+  prove every _, line in @lines {
+    every ticket in line.tickets.items() { line.tickets.items()[0].arrival <= ticket.arrival }
+  } by {
+    heap_root_is_minimum(line.tickets.items(), is_older)
   }
 }
