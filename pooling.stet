@@ -76,6 +76,7 @@ export fn Planner.submit(edit self, item: Str, class: Str) fails Refusal {
   claim if fails { identical(self, old self) } else { @is_waiting(item) }
   claim every other: Text { other == item or @has(other) == (old self).has(other) }
   claim ledger.settles_nothing(old @ledger, @ledger)
+  claim every number: Int { @unreported(number) == (old self).unreported(number) }
   claim if succeeds { @undecided_count() == (old self).undecided_count() + 1 }
   claim if succeeds { @ticket(item)?.class == class }
   claim if succeeds {
@@ -112,6 +113,9 @@ export fn Planner.next_pool(edit self) -> Pool? {
   // Suspects come first, and their pool is smaller than they are.
   claim @unsplit_count() == max((old self).unsplit_count() - 1, 0)
   claim if result is some(pool) { pool.items.size <= (old self).largest_next_pool() }
+  claim if (old @ledger).next_suspects() is some(suspects) {
+    result is some(pool) and pool.items + @ledger.other_half(pool.number) == suspects
+  }
 
   // A new pool starts with the waiting item that was submitted first.
   claim if result is some(pool) and (old self).unsplit_count() == 0 {
@@ -196,6 +200,10 @@ export fn Planner.report(edit self, number: Int, outcome: Outcome) -> List<Verdi
 // or gave no clear answer, run it again, since its items get no verdict until it's reported.
 export fn Planner.unreported_pools(self) -> List<Pool> {
   claim never panics
+  claim every pool in result { @unreported(pool.number) == pool }
+  claim every number: Int {
+    if @unreported(number) is some(pool) { result.has(pool) }
+  }
 
   @ledger.unreported_pools()
 }
