@@ -69,13 +69,27 @@ test "a class at 38.2% is tested alone, and one at 38.1% is pooled" {
     (Tally { good: 305, bad: 190 }, 0.381, "a b, c"),
   )
 
-  var planner = planner_of(4, ["a", "b", "c"])
+  // Two items at 38.2% would be too risky together anyway, so a safer one comes between them.
+  var planner = planner_of(4, ["a"])
+  planner.submit("b", "docs")
+  planner.submit("c", "code")
   planner.set_tally("code", tally)
   expect planner.rate("code") == rate
 
   // No pool is reported, so the rate stays where it is.
   while planner.next_pool() is not none {}
   expect planner.unreported_pools().map(pool => pool.items.join(" ")).join(", ") == pools
+}
+
+test "a failed pool is still halved if its class has become risky since" {
+  var planner = planner_of(6, ["a", "b", "c"])
+  for item in ["d", "e", "f"] { planner.submit(item, "docs") }
+  planner.set_tally("code", Tally { good: 100 })
+  _ = planner.next_pool()
+  _ = planner.report(0, :failed)
+
+  planner.set_tally("docs", Tally { good: 10, bad: 10 })
+  expect planner.next_pool() == Pool { number: 1, items: ["a", "b", "c", "d"] }
 }
 
 test "a tally replaces the counts of its own class, whether they were learned or set" {
