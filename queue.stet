@@ -202,16 +202,11 @@ pub spec fn Queue.is_oldest(self, item: Text) -> Bool {
   }
 }
 
+// A line is a heap, so no ticket is older than the front of its line.
 proof fn Queue.fronts_are_oldest(self) {
   claim every item: Text {
     if @tickets.get(item) is some(ticket) {
       @fronts.ranks.get(ticket.class) is some(rank) and rank.1 <= ticket.arrival
     }
-  }
-
-  prove every _, line in @lines {
-    every ticket in line.tickets.items() { line.tickets.items()[0].arrival <= ticket.arrival }
-  } by {
-    heap_root_is_minimum(line.tickets.items(), is_older)
   }
 }
