@@ -247,8 +247,11 @@ export fn Planner.tallies(self) -> Map<Text, Tally> {
 // Replaces the counts behind a class's rate, with saved ones or with what you know of the class.
 export fn Planner.set_tally(edit self, class: Str, tally: Tally) {
   claim never panics
-  claim @backlog.rates.tallies.get(class) == tally
-  claim rates.only_changes(old @backlog.rates, @backlog.rates, class)
+  claim @tallies().get(class) == tally
+  claim every other: Text {
+    other == class or @tallies().get(other) == (old self).tallies().get(other)
+  }
+
   claim identical(@ledger, old @ledger)
 
   @backlog.set_tally(class, tally)

@@ -53,7 +53,7 @@ pub fn Rates.record(edit self, class: Str, is_bad: Bool) {
 // The claims above are written in these terms.
 
 // The rule in NOTES.md. It spells out the 32, so that a slip in the constant can't change both.
-pub spec fn adds_verdict(before: Tally, after: Tally, is_bad: Bool) -> Bool {
+spec fn adds_verdict(before: Tally, after: Tally, is_bad: Bool) -> Bool {
   fades = before.bad >= 32 or before.good == Int.max_value()
   good = if fades { before.good / 2 } else { before.good }
   bad = if fades { before.bad / 2 } else { before.bad }
@@ -65,7 +65,7 @@ pub spec fn adds_verdict(before: Tally, after: Tally, is_bad: Bool) -> Bool {
 }
 
 // Whether every other class has the counts that it had.
-pub spec fn only_changes(before: Rates, after: Rates, class: Text) -> Bool {
+spec fn only_changes(before: Rates, after: Rates, class: Text) -> Bool {
   every other: Text {
     other == class or after.tallies.get(other) == before.tallies.get(other)
   }
