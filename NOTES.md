@@ -10,6 +10,7 @@
 5. An item that a split leaves uncertain goes back to the queue, with no verdict.
 6. No pool is empty or larger than my limit.
 7. A call that's refused changes nothing.
+8. No call panics or hangs, since that would cost me all the work in progress.
 
 ## Other rules that a user would notice
 - While a class's count of bad verdicts is 32 or more, each new verdict first halves both of its counts. That goes for a tally that was set by hand too.

@@ -44,23 +44,34 @@ A planner lives in memory, and keeps every verdict and test until you drop it. A
 
 ## How it chooses
 - **Rates.** A new class starts at 10% bad. Each verdict moves its class's rate, and old verdicts fade.
-- **Pools.** A pool starts with the oldest waiting item. The safest ones join it until it's about as likely to fail as to pass, or is full. An item whose class is at 38.2% or more is tested alone, since pooling can't save tests there.
+- **Pools.** A pool starts with the oldest waiting item. The safest ones join it until it's about as likely to fail as to pass, or is full. A waiting item whose class is at 38.2% or more is tested alone, since pooling can't save tests there. If it's already in a pool that failed, that pool is split as usual.
 - **Splits.** A failed pool is cut where its first bad item is as likely to be on either side, and the first half is tested, ahead of any new pool. If that passes, the bad item is in the other half, which is split in turn. If it fails, it's split again, and the other half returns to its old place in the queue.
 - **Verdicts.** An item is good once a pool that held it passes. It's bad once a pool that held it has failed and everything else in that pool has been cleared. So a flaky test, or two items that only fail together, can get a good item called bad.
 
 ## What's proved
 These hold for any order of calls, with any number of pools out at once. A test is truthful if it fails exactly when its pool holds a bad item.
+- No call panics or runs forever, whether or not the tests are truthful.
 - A verdict is right if the tests that it names were truthful, and those are all tests that you reported.
 - An item is cleared only by a passing pool that contained it.
 - `report` returns each verdict once, and a verdict never changes.
-- `next_pool` doesn't return none while an item waits. If it returns none and every pool has been reported, every item has its verdict.
-- When a half fails, the items of the other half wait again, with no verdict.
-- No pool exceeds the size limit, and pools that are out together share no item.
+- The queue holds exactly the items that wait, once each, and `next_pool` doesn't return none while one does. If it returns none and every pool has been reported, every item has its verdict.
+- The two halves of a split hold all of its suspects. When a half fails, the items of the other half wait again, with no verdict.
+- No pool is empty or exceeds the size limit, and pools that are out together share no item.
+- A new pool starts with the waiting item that was submitted first, even if that one came back from a split.
+- A new pool of two or more items has none whose class's `rate` is 38.2% or more.
+- `unreported_pools` lists the pools that are out and no others, and `undecided_count` is the number of items with no verdict.
+- `set_tally` replaces one class's counts, and touches no other class's counts, and no pool or verdict.
+- Counting a verdict adds one to its class's good or bad count, after halving both if there are 32 bad ones or more, or if the good count can't grow. That `report` counts each verdict once, in the right class and as the right kind, is only tested.
 - `submit` and `report` refuse only what the table says, and a refused call changes nothing.
 
 It's also proved that if you submit items and then truthfully test each pool in turn, the tests come to an end with the right verdict for every item (proved.stet).
 
-The proofs cover calls that return, and don't rule out a panic. In particular, the queue that picks a new pool's items is only tested. That it picked at least one, and only waiting items, once each, is checked on every call.
+The proofs assume that memory doesn't run out, and that the toolchain's collections keep their own claims. They stop at the Stet calls, and don't cover the code that passes values to and from Python.
+
+## What's checked at run time
+A size limit has to be at least 1, and a count at least 0. Their types check that when you make one, and Python raises `InvalidArgument`.
 
 ## What's only tested
-The rates, the order of the queue, the choice of pools and cuts, `unreported_pools`, `undecided_count` and the calls from Python. The queue is compared with a plain list. In simulated runs of 20,000 items, of one class or a mix, with room for large pools, the planner uses within 10% of the fewest tests that any method could average.
+- **The choices.** That's the rate that a class's counts give, which items follow the first into a pool and how many, and where a split is cut. A slip there costs tests, and can't make a verdict wrong. tests/choices.tests checks each pool, cut and rate against a plain model of "How it chooses", and the queue is also compared with a plain list.
+- **The savings.** In simulated runs of 20,000 items, of one class or a mix, with room for large pools, the planner uses within 10% of the fewest tests that any method could average.
+- **The rest.** That's the order of `unreported_pools`, which reason a refusal gives, and the calls from Python. The time and memory above were measured by hand, on test/million.stet.
