@@ -147,3 +147,14 @@ test "so does a long day with six testers, in which tallies are set by hand" (se
     if rng.chance(0.7) { model.finish_test(rng.below(6), has_failed: rng.chance(0.5)) }
   }
 }
+
+// With 900 bad verdicts the first pool stops at even odds, and with none it takes all that it may.
+test "so do pools of hundreds of items, from a million verdicts" {
+  var model = Model.new(each(600, Int.max_value()))
+  model.set_tally("code", Tally { good: 1_000_000, bad: each(0, 900) })
+  for _ in 0..1000 { model.submit("code") }
+  for has_failed in [true, true, false, false] {
+    model.start_test()
+    model.finish_test(0, has_failed)
+  }
+}
