@@ -62,7 +62,7 @@ These hold for any order of calls, with any number of pools out at once. A test 
 - `unreported_pools` lists the pools that are out and no others, and `undecided_count` is the number of items with no verdict.
 - `set_tally` replaces one class's counts, and touches no other class's counts, and no pool or verdict.
 - Counting a verdict adds one to its class's good or bad count, after halving both if there are 32 bad ones or more, or if the good count can't grow. That `report` counts each verdict once, in the right class and as the right kind, is only tested.
-- `submit` and `report` refuse only what the table says, and a refused call changes nothing.
+- `submit` and `report` refuse only what the table says, and give the right reason. A refused call changes nothing.
 
 It's also proved that if you submit items and then truthfully test each pool in turn, the tests come to an end with the right verdict for every item (proved.stet).
 
@@ -74,4 +74,4 @@ A size limit has to be at least 1, and a count at least 0. Their types check tha
 ## What's only tested
 - **The choices.** That's the rate that a class's counts give, which items follow the first into a pool and how many, and where a split is cut. A slip there costs tests, and can't make a verdict wrong. tests/choices.tests checks each pool, cut and rate against a plain model of "How it chooses", and the queue is also compared with a plain list.
 - **The savings.** In simulated runs of 20,000 items, of one class or a mix, with room for large pools, the planner uses within 10% of the fewest tests that any method could average.
-- **The rest.** That's the order of `unreported_pools`, which reason a refusal gives, and the calls from Python. The time and memory above were measured by hand, on test/million.stet.
+- **The rest.** That's the order of `unreported_pools`, and the calls from Python. The time and memory above were measured by hand, on test/million.stet.

@@ -73,6 +73,7 @@ pub type Ledger {
 
   // Each number stands for something that's stored, so memory runs out before the numbers do.
   claim @numbered == @groups.size + @tests.size
+  claim every number in 0..@proposed { @groups.has(number) or @tests.has(number) }
   claim every number in @proposed..@numbered { @groups.has(number) }
   claim every number, _ in @tests { 0 <= number < @proposed and not @groups.has(number) }
 
@@ -164,6 +165,14 @@ pub fn Ledger.propose_half(edit self, size: Size) -> Pool {
 
 pub fn Ledger.report(edit self, number: Int, outcome: Outcome) -> Progress fails Refusal {
   claim fails == ((old self).unreported_pool(number) is none)
+  claim if fails {
+    if @tests.has(number) {
+      fails :already_reported(named) and named == number
+    } else {
+      fails :unknown_pool(named) and named == number
+    }
+  }
+
   claim if fails { identical(self, old self) }
   claim if succeeds { records(old self, self, number, outcome) }
   claim if succeeds { settles(old self, self, result.verdicts) }

@@ -73,6 +73,7 @@ export fn Planner.new(max_pool_size: PoolLimit) -> Planner {
 export fn Planner.submit(edit self, item: Str, class: Str) fails Refusal {
   claim never panics
   claim fails == (old self).has(item)
+  claim if fails { fails :duplicate_item(named) and named == item }
   claim if fails { identical(self, old self) } else { @is_waiting(item) }
   claim every other: Text { other == item or @has(other) == (old self).has(other) }
   claim ledger.settles_nothing(old @ledger, @ledger)
@@ -157,6 +158,14 @@ export fn Planner.next_pool(edit self) -> Pool? {
 export fn Planner.report(edit self, number: Int, outcome: Outcome) -> List<Verdict> fails Refusal {
   claim never panics
   claim fails == ((old self).unreported(number) is none)
+  claim if fails {
+    if @reported(number) is none {
+      fails :unknown_pool(named) and named == number
+    } else {
+      fails :already_reported(named) and named == number
+    }
+  }
+
   claim if fails { identical(self, old self) }
   claim if succeeds { ledger.records(old @ledger, @ledger, number, outcome) }
   claim if succeeds { ledger.settles(old @ledger, @ledger, result) }
