@@ -60,6 +60,7 @@ These hold for any order of calls, with any number of pools out at once. A test 
 - A new pool starts with the waiting item that was submitted first, even if that one came back from a split.
 - A new pool of two or more items has none whose class's `rate` is 38.2% or more.
 - `unreported_pools` lists the pools that are out and no others, and `undecided_count` is the number of items with no verdict.
+- A new planner has no counts, and only `set_tally` or a `report` that gives a verdict changes them.
 - `set_tally` replaces one class's counts, and touches no other class's counts, and no pool or verdict.
 - Counting a verdict adds one to its class's good or bad count, after halving both if there are 32 bad ones or more, or if the good count can't grow. That `report` counts each verdict once, in the right class and as the right kind, is only tested.
 - `submit` and `report` refuse only what the table says, and give the right reason. A refused call changes nothing.

@@ -47,6 +47,12 @@ pub type Planner { ledger: Ledger, backlog: Backlog = Backlog.new() }
       }
   }
 
+  // Only a verdict, or a tally that's set by hand, changes what has been learned.
+  claim every pub method except [set_tally] {
+    @undecided_count() < (old self).undecided_count()
+      or every class: Text { @tallies().get(class) == (old self).tallies().get(class) }
+  }
+
   // An item keeps its class and its place in the order of arrival until it has its verdict.
   claim every pub method {
     every item: Text {
@@ -60,7 +66,7 @@ export fn Planner.new(max_pool_size: PoolLimit) -> Planner {
   claim never panics
   claim result.limit() == max_pool_size and result.unsplit_count() == 0
   claim every item: Text { not result.has(item) }
-  claim result.undecided_count() == 0
+  claim result.undecided_count() == 0 and result.tallies().is_empty()
   claim every number: Int {
     result.reported(number) is none and result.unreported(number) is none
   }
