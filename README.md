@@ -40,7 +40,9 @@ demo/main.stet is a longer example, of a merge queue. For Python, `stet build --
 | `rate(class)` | Estimates the chance that an item of the class is bad. |
 | `tallies()`, `set_tally(class, tally)` | Get and set the counts behind the rates, to carry them over to a new planner or to start from what you know. |
 
-A planner lives in memory, and keeps every verdict and test until you drop it. A million items take about 3 seconds, and up to 400 MB.
+A planner lives in memory, and only its tallies can be saved. Each planner numbers its pools from 0, so after a restart, throw away the results of the old one's pools. The new planner would take them for its own, and could clear a bad item.
+
+It keeps every verdict, and the items of every reported pool, until you drop it. A million items take about 3 seconds and 400 to 650 MB, with names of up to 40 characters. Pools of thousands that fail again and again can take gigabytes, which a lower size limit prevents.
 
 ## How it chooses
 - **Rates.** A new class starts at 10% bad. Each verdict moves its class's rate, and old verdicts fade.
@@ -74,5 +76,5 @@ A size limit has to be at least 1, and a count at least 0. Their types check tha
 
 ## What's only tested
 - **The choices.** That's the rate that a class's counts give, which items follow the first into a pool and how many, and where a split is cut. A slip there costs tests, and can't make a verdict wrong. tests/choices.tests checks each pool, cut and rate against a plain model of "How it chooses", and the queue is also compared with a plain list.
-- **The savings.** In simulated runs of 20,000 items, of one class or a mix, with room for large pools, the planner uses within 10% of the fewest tests that any method could average.
-- **The rest.** That's the order of `unreported_pools`, and the calls from Python. The time and memory above were measured by hand, on test/million.stet.
+- **The savings.** In simulated runs of 20,000 items, the planner uses within 10% of the fewest tests that any method could average. Those runs have one to three classes, at least 2% bad items overall, room for large pools, and one pool out at a time. It does worse when it has less to learn from. At 0.5% bad, runs by hand took 2.2 times the fewest with 1,000 classes, and 3.6 times with every pool taken before any was reported.
+- **The rest.** That's the order of `unreported_pools`, that it lists each pool only once, and the calls from Python. The time and memory above were measured by hand.
