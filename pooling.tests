@@ -124,6 +124,16 @@ test "the largest and smallest tallies still lead to the right verdicts" {
   }
 }
 
+test "a late pass from before a restart doesn't clear an item that it never tested" {
+  var earlier = planner_of(8, ["login", "search"])
+  late = earlier.next_pool() else panic("two items wait")
+
+  var planner = planner_of(8, ["login", "search", "billing"])
+  _ = planner.next_pool()
+  _ = planner.report(late.number, :passed) catch _ {}
+  expect planner.verdict("billing") is none
+}
+
 test "a refused call changes nothing" {
   var planner = planner_of(2, ["a", "b", "c"]), untouched = planner_of(2, ["a", "b", "c"])
   expect planner.report(0, :passed) fails :unknown_pool(0)
