@@ -12,7 +12,7 @@ fn main() {
 
   while planner.next_pool() is some(pool) {
     has_failed = pool.items.has("billing")  // Run your real test here.
-    for verdict in planner.report(pool.number, if has_failed { :failed } else { :passed }) {
+    for verdict in planner.report(pool, if has_failed { :failed } else { :passed }) {
       Console.print("{verdict.item} is {verdict.finding}, by pools {verdict.tests}")
     }
   }
@@ -32,7 +32,7 @@ demo/main.stet is a longer example, of a merge queue. For Python, `stet build --
 | `Planner.new(max_pool_size)` | Makes a planner. The size has to be at least 1. |
 | `submit(item, class)` | Queues an item. It refuses a name that it has seen, so give a mended item a new one. |
 | `next_pool()` | Proposes a pool. Call it again to test several at once. It returns none if there's nothing to test until you report or submit more. |
-| `report(number, outcome)` | Records a pool as `:passed` or `:failed`, in any order, and returns the verdicts that this settles. It refuses a pool that wasn't proposed or was already reported. |
+| `report(pool, outcome)` | Records a pool as `:passed` or `:failed`, in any order, and returns the verdicts that this settles. It refuses a pool that wasn't proposed or was already reported. |
 | `verdict(item)` | Returns an item's verdict, if it has one. |
 | `reported(number)` | Returns the items and outcome of a pool, such as one that a verdict names. |
 | `unreported_pools()` | Lists the pools that are still out. If a test was lost or unclear, run that pool again. |

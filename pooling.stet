@@ -161,31 +161,44 @@ export fn Planner.next_pool(edit self) -> Pool? {
 
 // Records how a proposed pool's test went, and returns the verdicts that this settles. Pools can
 // be reported in any order.
-export fn Planner.report(edit self, number: Int, outcome: Outcome) -> List<Verdict> fails Refusal {
+export fn Planner.report(edit self, pool: Pool, outcome: Outcome) -> List<Verdict> fails Refusal {
   claim never panics
-  claim fails == ((old self).unreported(number) is none)
+  claim fails == ((old self).unreported(pool.number) is none)
   claim if fails {
-    if @reported(number) is none {
-      fails :unknown_pool(named) and named == number
+    if @reported(pool.number) is none {
+      fails :unknown_pool(named) and named == pool.number
     } else {
-      fails :already_reported(named) and named == number
+      fails :already_reported(named) and named == pool.number
     }
   }
 
   claim if fails { identical(self, old self) }
-  claim if succeeds { ledger.records(old @ledger, @ledger, number, outcome) }
+
+  // A result counts for exactly the items that the caller says were tested.
+  claim if succeeds {
+    @reported(pool.number) is some(added) and is_permutation(added.items, pool.items)
+  }
+
+  // No item is cleared unless the caller says that it was tested, and passed.
+  claim if succeeds {
+    every verdict in result {
+      if verdict.finding == :good { outcome == :passed and pool.items.has(verdict.item) }
+    }
+  }
+
+  claim if succeeds { ledger.records(old @ledger, @ledger, pool.number, outcome) }
   claim if succeeds { ledger.settles(old @ledger, @ledger, result) }
-  claim if succeeds { ledger.narrows(old @ledger, @ledger, number, result) }
+  claim if succeeds { ledger.narrows(old @ledger, @ledger, pool.number, result) }
   claim if succeeds {
     @undecided_count() == (old self).undecided_count() - result.size
   }
 
   // When a half fails, the other half waits for a pool again.
   claim if succeeds and outcome == :failed {
-    every item in (old @ledger).other_half(number) { @is_waiting(item) }
+    every item in (old @ledger).other_half(pool.number) { @is_waiting(item) }
   }
 
-  progress = @ledger.report(number, outcome)
+  progress = @ledger.report(pool.number, outcome)
   for at, verdict in progress.verdicts {
     invariant identical(@backlog.queue.tickets, old @backlog.queue.tickets)
     invariant every item, ticket in @backlog.tickets { (old @backlog.tickets).get(item) == ticket }

@@ -4,11 +4,16 @@ fn planner_of(limit: PoolLimit, items: [Text]) -> Planner {
   planner
 }
 
+// A pool as a caller would rebuild it from their own records.
+fn pool_of(number: Int, items: Str) -> Pool {
+  Pool { number, items: items.words().map(item => copy item) }
+}
+
 // Tests one pool at a time until none is left, and returns them all, as in ["a b", "a"].
 fn Planner.test_all(edit self, bad: [Text]) -> List<Text> {
   var pools = List<Text>()
   while @next_pool() is some(pool) {
-    _ = @report(pool.number, if pool.items.any(item => bad.has(item)) { :failed } else { :passed })
+    _ = @report(pool, if pool.items.any(item => bad.has(item)) { :failed } else { :passed })
     pools.push(pool.items.join(" "))
   }
 
@@ -86,7 +91,7 @@ test "a failed pool is still halved if its class has become risky since" {
   for item in ["d", "e", "f"] { planner.submit(item, "docs") }
   planner.set_tally("code", Tally { good: 100 })
   _ = planner.next_pool()
-  _ = planner.report(0, :failed)
+  _ = planner.report(pool_of(0, "a b c d e f"), :failed)
 
   planner.set_tally("docs", Tally { good: 10, bad: 10 })
   expect planner.next_pool() == Pool { number: 1, items: ["a", "b", "c", "d"] }
@@ -130,18 +135,18 @@ test "a late pass from before a restart doesn't clear an item that it never test
 
   var planner = planner_of(8, ["login", "search", "billing"])
   _ = planner.next_pool()
-  _ = planner.report(late.number, :passed) catch _ {}
+  _ = planner.report(late, :passed) catch _ {}
   expect planner.verdict("billing") is none
 }
 
 test "a refused call changes nothing" {
   var planner = planner_of(2, ["a", "b", "c"]), untouched = planner_of(2, ["a", "b", "c"])
-  expect planner.report(0, :passed) fails :unknown_pool(0)
+  expect planner.report(pool_of(0, "a b"), :passed) fails :unknown_pool(0)
   expect planner.submit("a", "other") fails :duplicate_item("a")
   expect planner.test_all(["b"]) == untouched.test_all(["b"])
 
   expect planner.submit("b", "code") fails :duplicate_item("b")
-  expect planner.report(0, :passed) fails :already_reported(0)
+  expect planner.report(pool_of(0, "a b"), :passed) fails :already_reported(0)
   expect planner.rate("code") == untouched.rate("code") and planner.next_pool() is none
 }
 

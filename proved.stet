@@ -93,7 +93,7 @@ pub fn test_everything(
     pool = planner.next_pool() else break
     has_bad_item = pool.items.any(item => bad.has(item))
     spec proposing = planner
-    verdicts = planner.report(pool.number, if has_bad_item { :failed } else { :passed })
+    verdicts = planner.report(pool, if has_bad_item { :failed } else { :passed })
     prove every item: Text { planner.has(item) == proposing.has(item) }
     proof verdicts_count_down(before, planner, items)
     prove if verdicts.size > 0 {

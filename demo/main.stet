@@ -44,7 +44,7 @@ fn main() {
 
     var builds = 0, verdicts = List<Verdict>()
     while planner.next_pool() is some(pool) {
-      verdicts += planner.report(pool.number, build(pool.items, broken))
+      verdicts += planner.report(pool, build(pool.items, broken))
       builds += 1
     }
 

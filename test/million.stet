@@ -22,7 +22,7 @@ fn check(title: Str, items: Int, classes: Int, limit: Int, testers: Int, top_rat
 
     pool = running.swap_remove(rng.below(running.size))
     has_bad_item = pool.items.any(item => bad.has(item))
-    verdicts = planner.report(pool.number, if has_bad_item { :failed } else { :passed })
+    verdicts = planner.report(pool, if has_bad_item { :failed } else { :passed })
     right_verdicts += verdicts.count(verdict => (verdict.finding == :bad) == bad.has(verdict.item))
     tests += 1
   }

@@ -90,7 +90,8 @@ fn Model.check_cut(self, pool: Pool, items: [Int], aim: F64) {
 fn Model.finish_test(edit self, pick: Int, has_failed: Bool) {
   if @running.is_empty() { return }
   pool = @running.remove(pick % @running.size)
-  verdicts = @planner.report(pool.number, if has_failed { :failed } else { :passed })
+  tested = Pool { number: pool.number, items: pool.items.map(item => "{item}") }
+  verdicts = @planner.report(tested, if has_failed { :failed } else { :passed })
 
   var found = List<(Int, Bool)>()
   if has_failed {

@@ -16,10 +16,7 @@ fn tests_used(edit planner: Planner, items: [Item], seed: Int) -> F64 {
   }
 
   while planner.next_pool() is some(pool) {
-    _ = planner.report(
-      pool.number,
-      if pool.items.any(item => bad.has(item)) { :failed } else { :passed },
-    )
+    _ = planner.report(pool, if pool.items.any(item => bad.has(item)) { :failed } else { :passed })
     count += 1
   }
 

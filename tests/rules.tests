@@ -44,7 +44,7 @@ fn Lab.finish_test(edit self, pick: Int, lies: Bool = false) {
   @has_lied = @has_lied or lies
   @reported[pool.number] = Test { items: pool.items, outcome }
 
-  for verdict in @planner.report(pool.number, outcome) {
+  for verdict in @planner.report(pool, outcome) {
     expect not @verdicts.has(verdict.item)
     expect @has_lied or (verdict.finding == :bad) == @is_bad[verdict.item]
     expect is_shown_by(verdict, verdict.tests.map(number => @reported[number]))

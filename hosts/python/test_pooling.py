@@ -2,14 +2,14 @@ import random
 import unittest
 from concurrent.futures import ThreadPoolExecutor
 
-from stet_pooling import Finding, InvalidArgument, Outcome, Planner, Refusal, Tally, Verdict
+from stet_pooling import Finding, InvalidArgument, Outcome, Planner, Pool, Refusal, Tally, Verdict
 
 
 def run_tests(planner, bad):
     verdicts = []
     while pool := planner.next_pool():
         outcome = Outcome.failed if bad.intersection(pool.items) else Outcome.passed
-        verdicts += planner.report(pool.number, outcome)
+        verdicts += planner.report(pool, outcome)
     return verdicts
 
 
@@ -27,7 +27,7 @@ class PlannerTest(unittest.TestCase):
         planner = Planner(4)
         planner.submit("a", "code")
         self.assertRaises(Refusal.duplicate_item, planner.submit, "a", "code")
-        self.assertRaises(Refusal.unknown_pool, planner.report, 0, Outcome.passed)
+        self.assertRaises(Refusal.unknown_pool, planner.report, Pool(0, ["a"]), Outcome.passed)
         self.assertRaises(InvalidArgument, planner.set_tally, "code", Tally(good=-1))
         self.assertEqual(run_tests(planner, set()), [Verdict("a", Finding.good, [0])])
 
