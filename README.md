@@ -32,7 +32,7 @@ demo/main.stet is a longer example, of a merge queue. For Python, `stet build --
 | `Planner.new(max_pool_size)` | Makes a planner. The size has to be at least 1. |
 | `submit(item, class)` | Queues an item. It refuses a name that it has seen, so give a mended item a new one. |
 | `next_pool()` | Proposes a pool. Call it again to test several at once. It returns none if there's nothing to test until you report or submit more. |
-| `report(pool, outcome)` | Records a pool as `:passed` or `:failed`, in any order, and returns the verdicts that this settles. It refuses a pool that wasn't proposed or was already reported. |
+| `report(pool, outcome)` | Records a pool as `:passed` or `:failed`, in any order, and returns the verdicts that this settles. Pass back the pool that you were given, or a `Pool` that you've rebuilt from its number and items. It refuses, in this order, a number that wasn't proposed (`unknown_pool`), items that aren't exactly that pool's, each once (`wrong_items`), and a pool that was already reported (`already_reported`). The items can be in any order, and verdicts and recorded tests keep the one that was proposed. |
 | `verdict(item)` | Returns an item's verdict, if it has one. |
 | `reported(number)` | Returns the items and outcome of a pool, such as one that a verdict names. |
 | `unreported_pools()` | Lists the pools that are still out. If a test was lost or unclear, run that pool again. |
@@ -40,7 +40,7 @@ demo/main.stet is a longer example, of a merge queue. For Python, `stet build --
 | `rate(class)` | Estimates the chance that an item of the class is bad. |
 | `tallies()`, `set_tally(class, tally)` | Get and set the counts behind the rates, to carry them over to a new planner or to start from what you know. |
 
-A planner lives in memory, and only its tallies can be saved. Each planner numbers its pools from 0, so after a restart, throw away the results of the old one's pools. The new planner would take them for its own, and could clear a bad item.
+A planner lives in memory, and only its tallies can be saved. Each planner numbers its pools from 0, so after a restart, a late result may have the number of a new pool. It's refused unless it has the same items too. Items are known only by name, so give a mended item a new name across a restart as well.
 
 It keeps every verdict, and the items of every reported pool, until you drop it. A million items take about 3 seconds and 400 to 650 MB, with names of up to 40 characters. Pools of thousands that fail again and again can take gigabytes, which a lower size limit prevents.
 
@@ -55,6 +55,7 @@ These hold for any order of calls, with any number of pools out at once. A test 
 - No call panics or runs forever, whether or not the tests are truthful.
 - A verdict is right if the tests that it names were truthful, and those are all tests that you reported.
 - An item is cleared only by a passing pool that contained it.
+- A result is recorded for exactly the items that you say were tested, and clears no others.
 - `report` returns each verdict once, and a verdict never changes.
 - The queue holds exactly the items that wait, once each, and `next_pool` doesn't return none while one does. If it returns none and every pool has been reported, every item has its verdict.
 - The two halves of a split hold all of its suspects. When a half fails, the items of the other half wait again, with no verdict.
@@ -77,4 +78,4 @@ A size limit has to be at least 1, and a count at least 0. Their types check tha
 ## What's only tested
 - **The choices.** That's the rate that a class's counts give, which items follow the first into a pool and how many, and where a split is cut. A slip there costs tests, and can't make a verdict wrong. tests/choices.tests checks each pool, cut and rate against a plain model of "How it chooses", and the queue is also compared with a plain list.
 - **The savings.** In simulated runs of 20,000 items, the planner uses within 10% of the fewest tests that any method could average. Those runs have one to three classes, at least 2% bad items overall, room for large pools, and one pool out at a time. It does worse when it has less to learn from. At 0.5% bad, runs by hand took 2.2 times the fewest with 1,000 classes, and 3.6 times with every pool taken before any was reported.
-- **The rest.** That's the order of `unreported_pools`, that it lists each pool only once, and the calls from Python. The time and memory above were measured by hand.
+- **The rest.** That's the order of a report's verdicts and of `unreported_pools`, that the latter lists each pool only once, and the calls from Python. The time and memory above were measured by hand.

@@ -8,7 +8,8 @@ must not panic
 // The most items that one test can take.
 pub type PoolLimit = Int where it >= 1
 
-// Items to test together. Pools are numbered from 0, in the order that they're proposed.
+// Items to test together. Each planner numbers its pools from 0, in the order that they're
+// proposed, so a number alone doesn't say what was tested.
 pub data Pool { number: Int, items: List<Text> }
 
 // A pool fails if any of its items is bad, and passes otherwise.
@@ -29,7 +30,11 @@ pub data Verdict {
 }
 
 // Why a call was refused. A refused call changes nothing.
-pub type Refusal = duplicate_item(Text) | unknown_pool(Int) | already_reported(Int)
+pub type Refusal =
+  | duplicate_item(Text)
+  | unknown_pool(Int)
+  | already_reported(Int)
+  | wrong_items(Int)
 
 pub Refusal is Shown {
   fn text(self) -> Text {
@@ -37,6 +42,7 @@ pub Refusal is Shown {
       :duplicate_item(item) => "item {item} has already been submitted"
       :unknown_pool(number) => "pool {number} hasn't been proposed"
       :already_reported(number) => "pool {number} has already been reported"
+      :wrong_items(number) => "pool {number} wasn't proposed with those items"
     }
   }
 }
@@ -163,26 +169,23 @@ pub fn Ledger.propose_half(edit self, size: Size) -> Pool {
   Pool { number, items: group.members[..size] }
 }
 
-pub fn Ledger.report(edit self, number: Int, outcome: Outcome) -> Progress fails Refusal {
-  claim fails == ((old self).unreported_pool(number) is none)
-  claim if fails {
-    if @tests.has(number) {
-      fails :already_reported(named) and named == number
-    } else {
-      fails :unknown_pool(named) and named == number
-    }
+pub fn Ledger.report(edit self, tested: Pool, outcome: Outcome) -> Progress fails Refusal {
+  claim match (old self).refusal(tested) {
+    some(expected) => fails Refusal(reason) and reason == expected
+    none => succeeds
   }
 
   claim if fails { identical(self, old self) }
-  claim if succeeds { records(old self, self, number, outcome) }
+  claim if succeeds { records(old self, self, tested.number, outcome) }
   claim if succeeds { settles(old self, self, result.verdicts) }
-  claim if succeeds { narrows(old self, self, number, result.verdicts) }
+  claim if succeeds { clears_only(tested.items, outcome, result.verdicts) }
+  claim if succeeds { narrows(old self, self, tested.number, result.verdicts) }
   claim @statuses.size == old @statuses.size
 
   // Exactly the other half of a failed pool goes back to wait.
   claim if succeeds {
     if outcome == :failed {
-      result.returned == (old self).other_half(number)
+      result.returned == (old self).other_half(tested.number)
     } else {
       result.returned.is_empty()
     }
@@ -199,9 +202,15 @@ pub fn Ledger.report(edit self, number: Int, outcome: Outcome) -> Progress fails
     }
   }
 
-  if not 0 <= number < @proposed { fail :unknown_pool(number) }
-  if not @groups.has(number) { fail :already_reported(number) }
+  number = tested.number
+  proposed = @proposed_items(number) else fail :unknown_pool(number)
 
+  // The items come first, since a caller takes "already reported" to mean that a retry went
+  // through.
+  if not are_same_items(tested.items, proposed) { fail :wrong_items(number) }
+  if @tests.has(number) { fail :already_reported(number) }
+
+  proof permutation_has_same_items(tested.items, proposed)
   group = @close(number, outcome)
   pool = group.members[..group.pool_size]
   other_half = group.members[group.pool_size..]
@@ -217,6 +226,20 @@ pub fn Ledger.report(edit self, number: Int, outcome: Outcome) -> Progress fails
     // This half explains the earlier failure, so the other is no more suspect than at the start.
     :failed => Progress { verdicts: @suspect(pool, [number]), returned: other_half }
   }
+}
+
+// Returns the items that a pool was proposed with, whether or not it has been reported since.
+fn Ledger.proposed_items(self, number: Int) -> [Text]? {
+  if @tests.get(number) is some(found) { return found.items[..] }
+  group = try @groups.get(number)
+  if number < @proposed { group.members[..group.pool_size] } else { none }
+}
+
+fn are_same_items(a: [Text], b: [Text]) -> Bool {
+  claim result == is_permutation(a, b)
+
+  // Most callers pass back the pool that they were given, which needs no sorting.
+  a == b or (a.size == b.size and a.sorted() == b.sorted())
 }
 
 // Records a group's test and breaks the group up. Its members wait, unless the test says more.
@@ -281,6 +304,7 @@ fn Ledger.suspect(edit self, items: [Text], evidence: [Int]) -> List<Verdict> {
   claim if items.size == 1 {
     result.size == 1
       and result[0].item == items[0]
+      and result[0].finding == :bad
       and only_sets(old @statuses, @statuses, items, :decided(result[0]))
   } else {
     result.is_empty() and only_sets(old @statuses, @statuses, items, :held(old @numbered))
@@ -355,6 +379,22 @@ pub spec fn Ledger.other_half(self, number: Int) -> [Text] {
   if @groups.get(number) is some(group) { group.members[group.pool_size..] } else { [] }
 }
 
+// The first reason that there is to refuse a report of this pool, if there's any.
+pub spec fn Ledger.refusal(self, tested: Pool) -> Refusal? {
+  number = tested.number
+  if @tests.get(number) is some(found) {
+    if is_permutation(tested.items, found.items) {
+      :already_reported(number)
+    } else {
+      :wrong_items(number)
+    }
+  } else if @unreported_pool(number) is some(pool) {
+    if is_permutation(tested.items, pool.items) { none } else { :wrong_items(number) }
+  } else {
+    :unknown_pool(number)
+  }
+}
+
 // Whether this pool has become a test with this outcome, and all other pools and tests are as they
 // were.
 pub spec fn records(before: Ledger, after: Ledger, number: Int, outcome: Outcome) -> Bool {
@@ -385,6 +425,13 @@ pub spec fn settles(before: Ledger, after: Ledger, verdicts: [Verdict]) -> Bool 
         and (after.verdict(item) == before.verdict(item)
           or any verdict in verdicts { verdict.item == item })
     }
+}
+
+// Whether every item that these verdicts clear is one of those tested, and that test passed.
+pub spec fn clears_only(tested: [Text], outcome: Outcome, verdicts: [Verdict]) -> Bool {
+  every verdict in verdicts {
+    if verdict.finding == :good { outcome == :passed and tested.has(verdict.item) }
+  }
 }
 
 // Whether the tests that a verdict names are enough to show it.

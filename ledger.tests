@@ -8,18 +8,19 @@ fn ledger_of(items: [Text]) -> Ledger {
 fn ledger_in_a_split() -> Ledger {
   var ledger = ledger_of(["a", "b", "c", "d"])
   _ = ledger.propose_waiting(["a", "b", "c", "d"])
-  _ = ledger.report(0, :failed)
+  _ = ledger.report(pool(0, ["a", "b", "c", "d"]), :failed)
   _ = ledger.propose_half(2)
   ledger
 }
 
+fn pool(number: Int, items: [Text]) -> Pool { Pool { number, items } }
 fn good(item: Str, tests: [Int]) -> Verdict { Verdict { item, finding: :good, tests } }
 fn bad(item: Str, tests: [Int]) -> Verdict { Verdict { item, finding: :bad, tests } }
 
 test "a passing pool clears its items and no others" {
   var ledger = ledger_of(["a", "b", "c"])
   expect ledger.propose_waiting(["a", "c"]) == Pool { number: 0, items: ["a", "c"] }
-  expect ledger.report(0, :passed).verdicts == [good("a", [0]), good("c", [0])]
+  expect ledger.report(pool(0, ["a", "c"]), :passed).verdicts == [good("a", [0]), good("c", [0])]
   expect ledger.verdict("c") == good("c", [0]) and ledger.verdict("b") is none
   expect ledger.tests[0] == Test { items: ["a", "c"], outcome: :passed }
 }
@@ -27,13 +28,14 @@ test "a passing pool clears its items and no others" {
 test "an item that fails alone is bad" {
   var ledger = ledger_of(["a"])
   _ = ledger.propose_waiting(["a"])
-  expect ledger.report(0, :failed).verdicts == [bad("a", [0])]
+  expect ledger.report(pool(0, ["a"]), :failed).verdicts == [bad("a", [0])]
   expect ledger.next_suspects() is none
 }
 
 test "when a half fails, the other half waits again with no verdict" {
   var ledger = ledger_in_a_split()
-  expect ledger.report(1, :failed) == Progress { verdicts: [], returned: ["c", "d"] }
+  expect ledger.report(pool(1, ["a", "b"]), :failed)
+    == Progress { verdicts: [], returned: ["c", "d"] }
   expect ledger.statuses["c"] == :waiting and ledger.statuses["d"] == :waiting
   expect ledger.waiting == 2
   expect ledger.next_suspects() is some(suspects) and suspects == ["a", "b"]
@@ -41,28 +43,29 @@ test "when a half fails, the other half waits again with no verdict" {
 
 test "the last suspect is bad, by the failure and each pass since" {
   var ledger = ledger_in_a_split()
-  expect ledger.report(1, :passed).verdicts == [good("a", [1]), good("b", [1])]
+  expect ledger.report(pool(1, ["a", "b"]), :passed).verdicts == [good("a", [1]), good("b", [1])]
   expect ledger.propose_half(1) == Pool { number: 2, items: ["c"] }
-  expect ledger.report(2, :passed).verdicts == [good("c", [2]), bad("d", [0, 1, 2])]
+  expect ledger.report(pool(2, ["c"]), :passed).verdicts == [good("c", [2]), bad("d", [0, 1, 2])]
 }
 
 test "a bad verdict leaves out the failures before the last one" {
   var ledger = ledger_in_a_split()
-  _ = ledger.report(1, :failed)
+  _ = ledger.report(pool(1, ["a", "b"]), :failed)
   _ = ledger.propose_half(1)
-  expect ledger.report(2, :passed).verdicts == [good("a", [2]), bad("b", [1, 2])]
+  expect ledger.report(pool(2, ["a"]), :passed).verdicts == [good("a", [2]), bad("b", [1, 2])]
 }
 
 test "a refused call changes nothing" {
   var ledger = ledger_in_a_split()
-  _ = ledger.report(1, :failed)
+  _ = ledger.report(pool(1, ["a", "b"]), :failed)
   before = ledger
 
   expect ledger.admit("a") fails :duplicate_item("a")
-  expect ledger.report(1, each(Outcome.all)) fails :already_reported(1)
-  expect ledger.report(-1, :passed) fails :unknown_pool(-1)
+  expect ledger.report(pool(1, ["a", "b"]), each(Outcome.all)) fails :already_reported(1)
+  expect ledger.report(pool(-1, ["a", "b"]), :passed) fails :unknown_pool(-1)
+  expect ledger.report(pool(1, ["a"]), each(Outcome.all)) fails :wrong_items(1)
 
   // The suspects a and b have this number, but their pool hasn't been proposed.
-  expect ledger.report(2, :passed) fails :unknown_pool(2)
+  expect ledger.report(pool(2, ["a"]), :passed) fails :unknown_pool(2)
   expect ledger == before
 }

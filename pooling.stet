@@ -160,16 +160,13 @@ export fn Planner.next_pool(edit self) -> Pool? {
 }
 
 // Records how a proposed pool's test went, and returns the verdicts that this settles. Pools can
-// be reported in any order.
+// be reported in any order. Pass back the pool that you were given, or one with the same number and
+// the same items in any order.
 export fn Planner.report(edit self, pool: Pool, outcome: Outcome) -> List<Verdict> fails Refusal {
   claim never panics
-  claim fails == ((old self).unreported(pool.number) is none)
-  claim if fails {
-    if @reported(pool.number) is none {
-      fails :unknown_pool(named) and named == pool.number
-    } else {
-      fails :already_reported(named) and named == pool.number
-    }
+  claim match (old @ledger).refusal(pool) {
+    some(expected) => fails Refusal(reason) and reason == expected
+    none => succeeds
   }
 
   claim if fails { identical(self, old self) }
@@ -180,11 +177,7 @@ export fn Planner.report(edit self, pool: Pool, outcome: Outcome) -> List<Verdic
   }
 
   // No item is cleared unless the caller says that it was tested, and passed.
-  claim if succeeds {
-    every verdict in result {
-      if verdict.finding == :good { outcome == :passed and pool.items.has(verdict.item) }
-    }
-  }
+  claim if succeeds { ledger.clears_only(pool.items, outcome, result) }
 
   claim if succeeds { ledger.records(old @ledger, @ledger, pool.number, outcome) }
   claim if succeeds { ledger.settles(old @ledger, @ledger, result) }
@@ -198,7 +191,7 @@ export fn Planner.report(edit self, pool: Pool, outcome: Outcome) -> List<Verdic
     every item in (old @ledger).other_half(pool.number) { @is_waiting(item) }
   }
 
-  progress = @ledger.report(pool.number, outcome)
+  progress = @ledger.report(pool, outcome)
   for at, verdict in progress.verdicts {
     invariant identical(@backlog.queue.tickets, old @backlog.queue.tickets)
     invariant every item, ticket in @backlog.tickets { (old @backlog.tickets).get(item) == ticket }

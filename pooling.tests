@@ -135,8 +135,53 @@ test "a late pass from before a restart doesn't clear an item that it never test
 
   var planner = planner_of(8, ["login", "search", "billing"])
   _ = planner.next_pool()
-  _ = planner.report(late, :passed) catch _ {}
+  expect planner.report(late, :passed) fails :wrong_items(0)
   expect planner.verdict("billing") is none
+}
+
+test "a report for other items changes nothing, and one in another order counts as proposed" {
+  var planner = planner_of(8, ["login", "search", "billing"])
+  proposed = pool_of(0, "login search billing")
+  expect planner.next_pool() == proposed
+
+  expect planner.report(pool_of(0, "login search"), each(Outcome.all)) fails :wrong_items(0)
+  expect planner.undecided_count() == 3 and planner.unreported_pools() == [proposed]
+  expect planner.tallies().is_empty()
+
+  expect planner.report(pool_of(0, "billing login search"), :passed)
+    == proposed.items.map(item => Verdict { item, finding: :good, tests: [0] })
+  expect planner.reported(0) == Test { items: proposed.items, outcome: :passed }
+}
+
+test "a report has to give a proposed number, and each of that pool's items once" {
+  var planner = planner_of(8, ["login", "search"])
+  _ = planner.next_pool()
+
+  outcome = each(Outcome.all)
+  for items in ["", "login login", "login search search", "login export", "login search export"] {
+    expect planner.report(pool_of(0, items), outcome) fails :wrong_items(0)
+  }
+
+  expect planner.report(pool_of(1, "login search"), outcome) fails :unknown_pool(1)
+  expect planner.report(pool_of(-1, "login search"), outcome) fails :unknown_pool(-1)
+}
+
+test "only a retry with the same items is told that it was already reported" {
+  var planner = planner_of(8, ["login", "search"])
+  _ = planner.next_pool()
+  _ = planner.report(pool_of(0, "login search"), :passed)
+
+  outcome = each(Outcome.all)
+  expect planner.report(pool_of(0, "search login"), outcome) fails :already_reported(0)
+  expect planner.report(pool_of(0, "login"), outcome) fails :wrong_items(0)
+}
+
+test "a half's items don't include the other half, and a failure is split in the proposed order" {
+  var planner = planner_of(8, ["a", "b", "c", "d"])
+  _ = planner.next_pool()
+  _ = planner.report(pool_of(0, "d c b a"), :failed)
+  expect planner.next_pool() == pool_of(1, "a b")
+  expect planner.report(pool_of(1, "a b c d"), each(Outcome.all)) fails :wrong_items(1)
 }
 
 test "a refused call changes nothing" {
@@ -154,4 +199,5 @@ test "a refusal says what was wrong" {
   expect "{Refusal.duplicate_item("a")}" == "item a has already been submitted"
   expect "{Refusal.unknown_pool(7)}" == "pool 7 hasn't been proposed"
   expect "{Refusal.already_reported(7)}" == "pool 7 has already been reported"
+  expect "{Refusal.wrong_items(7)}" == "pool 7 wasn't proposed with those items"
 }

@@ -5,7 +5,8 @@ import pooling { Planner, Pool }
 
 data WrongVerdicts { title: Text }
 
-// `testers` is how many pools are out at once. They're reported in a random order.
+// `testers` is how many pools are out at once. They're reported in a random order, and half of
+// them with their items shuffled.
 fn check(title: Str, items: Int, classes: Int, limit: Int, testers: Int, top_rate: F64) {
   started = Clock.monotonic()
   var planner = Planner.new(limit), rng = random.new(1), bad = Set<Text>()
@@ -20,7 +21,8 @@ fn check(title: Str, items: Int, classes: Int, limit: Int, testers: Int, top_rat
     while running.size < testers { running.push(planner.next_pool() else break) }
     if running.is_empty() { break }
 
-    pool = running.swap_remove(rng.below(running.size))
+    var pool = running.swap_remove(rng.below(running.size))
+    if tests % 2 == 0 { rng.shuffle(edit pool.items) }
     has_bad_item = pool.items.any(item => bad.has(item))
     verdicts = planner.report(pool, if has_bad_item { :failed } else { :passed })
     right_verdicts += verdicts.count(verdict => (verdict.finding == :bad) == bad.has(verdict.item))

@@ -90,7 +90,10 @@ fn Model.check_cut(self, pool: Pool, items: [Int], aim: F64) {
 fn Model.finish_test(edit self, pick: Int, has_failed: Bool) {
   if @running.is_empty() { return }
   pool = @running.remove(pick % @running.size)
-  tested = Pool { number: pool.number, items: pool.items.map(item => "{item}") }
+
+  // The order in which a report gives its items makes no difference to anything below.
+  var tested = Pool { number: pool.number, items: pool.items.map(item => "{item}") }
+  if pool.number % 2 == 1 { tested.items.reverse() }
   verdicts = @planner.report(tested, if has_failed { :failed } else { :passed })
 
   var found = List<(Int, Bool)>()

@@ -31,6 +31,20 @@ class PlannerTest(unittest.TestCase):
         self.assertRaises(InvalidArgument, planner.set_tally, "code", Tally(good=-1))
         self.assertEqual(run_tests(planner, set()), [Verdict("a", Finding.good, [0])])
 
+    def test_a_late_result_is_refused_and_a_rebuilt_pool_is_accepted(self):
+        earlier, planner = Planner(8), Planner(8)
+        for item in ["login", "search"]:
+            earlier.submit(item, "code")
+        for item in ["login", "search", "billing"]:
+            planner.submit(item, "code")
+        late, pool = earlier.next_pool(), planner.next_pool()
+        self.assertRaises(Refusal.wrong_items, planner.report, late, Outcome.passed)
+        self.assertRaises(TypeError, planner.report, pool.number, Outcome.passed)
+
+        verdicts = planner.report(Pool(0, ["billing", "login", "search"]), Outcome.passed)
+        self.assertEqual([verdict.item for verdict in verdicts], pool.items)
+        self.assertRaises(Refusal.already_reported, planner.report, pool, Outcome.passed)
+
     def test_threads_can_share_a_planner(self):
         items = [str(n) for n in range(20_000)]
         bad = set(random.Random(1).sample(items, 1000))
