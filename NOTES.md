@@ -1,9 +1,4 @@
 # Notes
-## Open questions
-- **Is an item bad on its own?** The spec's promise needs a pool to fail exactly when it holds a bad item. Two changes that only break together, or a flaky test, can get a good item called bad. We take the spec at its word, so the last suspect of a failed pool is called bad without a test of its own. Should there be an option to confirm it, at one more test for each such item? In a run of 20,000 items where 1% of clean pools failed anyway, about 21 good items were called bad, beside 411 that were. Confirming wouldn't help with a bad pool that passes: when 5% of those did, about 61 bad items were cleared.
-- **Should a planner forget failed pools that no verdict needs?** We keep them all, so that `reported` always answers, and memory grows with the total size of the pools. With a limit of 20,000, a queue of 1,000 bad items, each of a new class, ahead of 19,000 of a very safe class took 2.2 GB. With a limit of 1,000 it took 46 MB.
-- **Should a new class start from what the others have shown?** We start each at 10%, since the spec asks for a rate for each class. With many small classes, that can be worse than not pooling: 20,000 items that were 60% bad, each of its own class, took about 41,000 tests.
-
 ## Rules that must always hold
 1. Every item that I submit gets exactly one verdict: none is lost, and none is judged twice.
 2. If my tests tell the truth, so does every verdict.
@@ -14,6 +9,8 @@
 7. A call that's refused changes nothing.
 8. No call panics or hangs, since that would cost me all the work in progress.
 9. A result counts only for exactly the items that I say were tested.
+10. With confirming on, no item is called bad unless it failed a test alone, whether or not my tests tell the truth.
+11. With confirming on or off, truthful tests come to an end, with exactly one verdict for every item, and the right one.
 
 ## Other rules that a user would notice
 - While a class's count of bad verdicts is 32 or more, each new verdict first halves both of its counts. That goes for a tally that was set by hand too.

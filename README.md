@@ -45,7 +45,7 @@ A planner lives in memory, and only its tallies can be saved. Each planner numbe
 It keeps every verdict, and the items of every reported pool, until you drop it. A million items take about 3 seconds and 400 to 650 MB, with names of up to 40 characters. Pools of thousands that fail again and again can take gigabytes, which a lower size limit prevents.
 
 ## How it chooses
-- **Rates.** A new class starts at 10% bad. Each verdict moves its class's rate, and old verdicts fade.
+- **Rates.** A new class starts at 10% bad. Each verdict moves its class's rate, and old verdicts fade. A class learns nothing from the others, so use a few broad classes, or set a tally for each, and don't give each item a class of its own. 20,000 items that were 60% bad, each of its own class, took about 41,000 tests, which is twice as many as not pooling.
 - **Pools.** A pool starts with the oldest waiting item. The safest ones join it until it's about as likely to fail as to pass, or is full. A waiting item whose class is at 38.2% or more is tested alone, since pooling can't save tests there. If it's already in a pool that failed, that pool is split as usual.
 - **Splits.** A failed pool is cut where its first bad item is as likely to be on either side, and the first half is tested, ahead of any new pool. If that passes, the bad item is in the other half, which is split in turn. If it fails, it's split again, and the other half returns to its old place in the queue.
 - **Verdicts.** An item is good once a pool that held it passes. It's bad once a pool that held it has failed and everything else in that pool has been cleared. So a flaky test, or two items that only fail together, can get a good item called bad.
