@@ -29,7 +29,7 @@ demo/main.stet is a longer example, of a merge queue. For Python, `stet build --
 
 | Call | What it does |
 |-|-|
-| `Planner.new(max_pool_size)` | Makes a planner. The size has to be at least 1. |
+| `Planner.new(max_pool_size, confirm_last_suspect)` | Makes a planner. The size has to be at least 1. Confirming is off unless you pass `confirm_last_suspect: true`. |
 | `submit(item, class)` | Queues an item. It refuses a name that it has seen, so give a mended item a new one. |
 | `next_pool()` | Proposes a pool. Call it again to test several at once. It returns none if there's nothing to test until you report or submit more. |
 | `report(pool, outcome)` | Records a pool as `:passed` or `:failed`, in any order, and returns the verdicts that this settles. Pass back the pool that you were given, or a `Pool` that you've rebuilt from its number and items. It refuses, in this order, a number that wasn't proposed (`unknown_pool`), items that aren't exactly that pool's, each once (`wrong_items`), and a pool that was already reported (`already_reported`). The items can be in any order, and verdicts and recorded tests keep the one that was proposed. |
@@ -48,7 +48,8 @@ It keeps every verdict, and the items of every reported pool, until you drop it.
 - **Rates.** A new class starts at 10% bad. Each verdict moves its class's rate, and old verdicts fade. A class learns nothing from the others, so use a few broad classes, or set a tally for each, and don't give each item a class of its own. 20,000 items that were 60% bad, each of its own class, took about 41,000 tests, which is twice as many as not pooling.
 - **Pools.** A pool starts with the oldest waiting item. The safest ones join it until it's about as likely to fail as to pass, or is full. A waiting item whose class is at 38.2% or more is tested alone, since pooling can't save tests there. If it's already in a pool that failed, that pool is split as usual.
 - **Splits.** A failed pool is cut where its first bad item is as likely to be on either side, and the first half is tested, ahead of any new pool. If that passes, the bad item is in the other half, which is split in turn. If it fails, it's split again, and the other half returns to its old place in the queue.
-- **Verdicts.** An item is good once a pool that held it passes. It's bad once a pool that held it has failed and everything else in that pool has been cleared. So a flaky test, or two items that only fail together, can get a good item called bad.
+- **Verdicts.** An item is good once a pool that held it passes. It's bad once a pool that held it has failed and everything else in that pool has been cleared. So unless you turn confirming on, a flake in a shared pool, or two items that only fail together, can get a good item called bad.
+- **Confirming.** With this on, a last suspect that hasn't failed alone gets no verdict yet, and counts for nothing in its class. It's proposed as a pool of its own, which takes its turn among the splits, ahead of any new pool. It's bad if that fails and good if it passes, and the verdict names only that pool. An item that has just failed alone is still bad at once.
 
 ## What's proved
 These hold for any order of calls, with any number of pools out at once. A test is truthful if it fails exactly when its pool holds a bad item.

@@ -65,12 +65,14 @@ pub data Progress { verdicts: List<Verdict>, returned: List<Text> }
 
 pub type Ledger {
   pub readonly limit: PoolLimit,
+  // Whether a last suspect is tested alone before it's called bad.
+  pub readonly confirms: Bool,
   pub readonly statuses: Map<Text, Status> = Map(),
   pub readonly tests: Map<Int, Test> = Map(),
   pub readonly waiting: Size = 0,
   groups: Map<Int, Group> = Map(),
   // Groups get their numbers as they form, and are proposed in that order. So those from
-  // `proposed` up to `numbered` are the suspects that are still to be split.
+  // `proposed` up to `numbered` are the suspects that are still to be split or confirmed.
   proposed: Size = 0,
   numbered: Size = 0,
 }
@@ -102,7 +104,7 @@ pub type Ledger {
       and if number < @proposed {
         group.pool_size >= 1
       } else {
-        group.pool_size == 0 and group.members.size >= 2
+        group.pool_size == 0 and group.members.size >= if @confirms { 1 } else { 2 }
       }
   }
 
@@ -116,7 +118,7 @@ pub type Ledger {
     if status is :decided(verdict) { verdict.item == item and supports(@tests, verdict) }
   }
 
-pub fn Ledger.new(limit: PoolLimit) -> Ledger { Ledger { limit } }
+pub fn Ledger.new(limit: PoolLimit, confirms: Bool) -> Ledger { Ledger { limit, confirms } }
 
 pub fn Ledger.admit(edit self, item: Str) fails Refusal {
   if @statuses.has(item) { fail :duplicate_item(item) }
@@ -137,12 +139,12 @@ pub fn Ledger.unreported_pools(self) -> List<Pool> {
   @groups.keys().sorted().filter_map(number => @unreported_pool(number))
 }
 
-// Returns the oldest group that's known to hold a bad item and hasn't been split yet.
+// Returns the oldest group that's known to hold a bad item and hasn't been split or confirmed yet.
 pub fn Ledger.next_suspects(self) -> [Text]? {
   if @proposed < @numbered { @groups[@proposed].members[..] } else { none }
 }
 
-// Proposes a pool of waiting items. Any suspects have to be split first.
+// Proposes a pool of waiting items. Any suspects have to be proposed first.
 pub fn Ledger.propose_waiting(edit self, items: [Text]) -> Pool {
   require @next_suspects() is none
   require 1 <= items.size <= @limit
@@ -158,9 +160,10 @@ pub fn Ledger.propose_waiting(edit self, items: [Text]) -> Pool {
   Pool { number, items }
 }
 
-// Proposes the first `size` of the next suspects. The others are held until that's reported.
-pub fn Ledger.propose_half(edit self, size: Size) -> Pool {
-  require @next_suspects() is some(suspects) and 1 <= size < suspects.size
+// Proposes the first `size` of the next suspects, or a last suspect alone. Any others are held
+// until that's reported.
+pub fn Ledger.propose_suspects(edit self, size: Size) -> Pool {
+  require @next_suspects() is some(suspects) and (size == 1 or 1 <= size < suspects.size)
 
   number = @proposed
   edit group = @groups[number]
@@ -218,7 +221,7 @@ pub fn Ledger.report(edit self, tested: Pool, outcome: Outcome) -> Progress fail
     :passed => {
       var verdicts = @clear(pool, number)
 
-      // The bad item has to be in the other half, so testing that whole would tell us nothing.
+      // The bad item has to be in the other half, so that's suspect without a test of its own.
       if not other_half.is_empty() { verdicts += @suspect(other_half, group.evidence + [number]) }
       Progress { verdicts, returned: [] }
     }
@@ -296,12 +299,13 @@ fn Ledger.clear(edit self, items: [Text], passed_pool: Int) -> List<Verdict> {
   verdicts
 }
 
-// Follows up items of which at least one is bad. One alone gets its verdict, and more await a
-// split.
+// Follows up items of which at least one is bad. One alone gets its verdict, unless it has to be
+// confirmed first, and more await a split.
 fn Ledger.suspect(edit self, items: [Text], evidence: [Int]) -> List<Verdict> {
   proved require 1 <= items.size <= @limit and are_distinct(items) and @are_waiting(items)
   proved require incriminates(@tests, evidence, items)
-  claim if items.size == 1 {
+  spec is_settled = items.size == 1 and (evidence.size == 1 or not (old @confirms))
+  claim if is_settled {
     result.size == 1
       and result[0].item == items[0]
       and result[0].finding == :bad
@@ -310,13 +314,14 @@ fn Ledger.suspect(edit self, items: [Text], evidence: [Int]) -> List<Verdict> {
     result.is_empty() and only_sets(old @statuses, @statuses, items, :held(old @numbered))
   }
 
-  claim @numbered == old @numbered + if items.size == 1 { 0 } else { 1 }
-  claim items.size == 1 or @groups[old @numbered].members == items
+  claim @numbered == old @numbered + if is_settled { 0 } else { 1 }
+  claim is_settled or @groups[old @numbered].members == items
   claim every other: Int {
     other >= @proposed or @groups.get(other) == (old @groups).get(other)
   }
 
-  if items is [item] {
+  // If the evidence has no passes, the pool that failed held just these items.
+  if items is [item] and (evidence.size == 1 or not @confirms) {
     verdict = Verdict { item, finding: :bad, tests: evidence }
     @decide(verdict)
     return [verdict]
@@ -484,7 +489,7 @@ spec fn only_sets(
   }
 }
 
-// How many groups of suspects are still to be split.
+// How many groups of suspects are still to be split or confirmed.
 pub spec fn Ledger.unsplit_count(self) -> Int { @numbered - @proposed }
 
 // Whether a report gave some verdict, or else left its pool's own items as suspects to be split.

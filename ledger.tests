@@ -1,5 +1,5 @@
 fn ledger_of(items: [Text]) -> Ledger {
-  var ledger = Ledger.new(4)
+  var ledger = Ledger.new(4, confirms: false)
   for item in items { ledger.admit(item) }
   ledger
 }
@@ -9,7 +9,7 @@ fn ledger_in_a_split() -> Ledger {
   var ledger = ledger_of(["a", "b", "c", "d"])
   _ = ledger.propose_waiting(["a", "b", "c", "d"])
   _ = ledger.report(pool(0, ["a", "b", "c", "d"]), :failed)
-  _ = ledger.propose_half(2)
+  _ = ledger.propose_suspects(2)
   ledger
 }
 
@@ -44,14 +44,14 @@ test "when a half fails, the other half waits again with no verdict" {
 test "the last suspect is bad, by the failure and each pass since" {
   var ledger = ledger_in_a_split()
   expect ledger.report(pool(1, ["a", "b"]), :passed).verdicts == [good("a", [1]), good("b", [1])]
-  expect ledger.propose_half(1) == Pool { number: 2, items: ["c"] }
+  expect ledger.propose_suspects(1) == Pool { number: 2, items: ["c"] }
   expect ledger.report(pool(2, ["c"]), :passed).verdicts == [good("c", [2]), bad("d", [0, 1, 2])]
 }
 
 test "a bad verdict leaves out the failures before the last one" {
   var ledger = ledger_in_a_split()
   _ = ledger.report(pool(1, ["a", "b"]), :failed)
-  _ = ledger.propose_half(1)
+  _ = ledger.propose_suspects(1)
   expect ledger.report(pool(2, ["a"]), :passed).verdicts == [good("a", [2]), bad("b", [1, 2])]
 }
 

@@ -62,7 +62,9 @@ pub type Planner { ledger: Ledger, backlog: Backlog = Backlog.new() }
     }
   }
 
-export fn Planner.new(max_pool_size: PoolLimit) -> Planner {
+// When the rest of a failed pool has been cleared, its last suspect is called bad. With
+// `confirm_last_suspect`, it's proposed as a pool of its own instead, and that test decides.
+export fn Planner.new(max_pool_size: PoolLimit, confirm_last_suspect: Bool = false) -> Planner {
   claim never panics
   claim result.limit() == max_pool_size and result.unsplit_count() == 0
   claim every item: Text { not result.has(item) }
@@ -71,7 +73,7 @@ export fn Planner.new(max_pool_size: PoolLimit) -> Planner {
     result.reported(number) is none and result.unreported(number) is none
   }
 
-  Planner { ledger: Ledger.new(max_pool_size) }
+  Planner { ledger: Ledger.new(max_pool_size, confirms: confirm_last_suspect) }
 }
 
 // Queues an item under a name that this planner hasn't seen before. Its class is any label that it
@@ -117,7 +119,7 @@ export fn Planner.next_pool(edit self) -> Pool? {
     result?.number == number or @unreported(number) == (old self).unreported(number)
   }
 
-  // Suspects come first, and their pool is smaller than they are.
+  // Suspects come first, and their pool is smaller than they are, unless it's to confirm the last.
   claim @unsplit_count() == max((old self).unsplit_count() - 1, 0)
   claim if result is some(pool) { pool.items.size <= (old self).largest_next_pool() }
   claim if (old @ledger).next_suspects() is some(suspects) {
@@ -150,8 +152,9 @@ export fn Planner.next_pool(edit self) -> Pool? {
   }
 
   if @ledger.next_suspects() is some(suspects) {
+    if suspects.size == 1 { return @ledger.propose_suspects(1) }
     size = risk.first_half_size(suspects.map(item => @backlog.rate_of(item)))
-    return @ledger.propose_half(size)
+    return @ledger.propose_suspects(size)
   }
 
   proof @ledger.is_done_when_idle()
@@ -289,5 +292,6 @@ pub spec fn Planner.unreported(self, number: Int) -> Pool? { @ledger.unreported_
 pub spec fn Planner.unsplit_count(self) -> Int { @ledger.unsplit_count() }
 
 pub spec fn Planner.largest_next_pool(self) -> Int {
-  if @ledger.next_suspects() is some(suspects) { suspects.size - 1 } else { @limit() }
+  suspects = @ledger.next_suspects() else return @limit()
+  if @ledger.confirms and suspects.size == 1 { 1 } else { suspects.size - 1 }
 }

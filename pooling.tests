@@ -1,5 +1,5 @@
-fn planner_of(limit: PoolLimit, items: [Text]) -> Planner {
-  var planner = Planner.new(limit)
+fn planner_of(limit: PoolLimit, items: [Text], confirms: Bool = false) -> Planner {
+  var planner = Planner.new(limit, confirm_last_suspect: confirms)
   for item in items { planner.submit(item, "code") }
   planner
 }
@@ -7,6 +7,12 @@ fn planner_of(limit: PoolLimit, items: [Text]) -> Planner {
 // A pool as a caller would rebuild it from their own records.
 fn pool_of(number: Int, items: Str) -> Pool {
   Pool { number, items: items.words().map(item => copy item) }
+}
+
+// Takes the next pool, which has to be this one, and reports it.
+fn Planner.run(edit self, number: Int, items: Str, outcome: Outcome) -> List<Verdict> {
+  expect @next_pool() == pool_of(number, items)
+  @report(pool_of(number, items), outcome)
 }
 
 // Tests one pool at a time until none is left, and returns them all, as in ["a b", "a"].
@@ -32,6 +38,70 @@ test "a failed pool is halved until its bad item is found" {
   expect planner.verdict("a") == Verdict { item: "a", finding: :good, tests: [1] }
   expect planner.verdict("d") == Verdict { item: "d", finding: :bad, tests: [0, 1, 2] }
   expect planner.reported(1) == Test { items: ["a", "b"], outcome: :passed }
+}
+
+const the_four: List<Text> = ["login", "search", "export", "billing"]
+
+test "a last suspect is bad at once, unless confirming was asked for" {
+  var planner = Planner.new(8)
+  for item in the_four { planner.submit(item, "code") }
+  _ = planner.run(0, "login search export billing", :failed)
+  _ = planner.run(1, "login search", :passed)
+  expect planner.run(2, "export", :passed) == [
+    Verdict { item: "export", finding: :good, tests: [2] },
+    Verdict { item: "billing", finding: :bad, tests: [0, 1, 2] },
+  ]
+
+  expect planner.next_pool() is none
+}
+
+test "with confirming, a last suspect is undecided until its own test decides" {
+  (outcome, finding, tally) = each(
+    (Outcome.failed, Finding.bad, Tally { good: 3, bad: 1 }),
+    (Outcome.passed, Finding.good, Tally { good: 4, bad: 0 }),
+  )
+
+  var planner = planner_of(8, the_four, confirms: true)
+  _ = planner.run(0, "login search export billing", :failed)
+  _ = planner.run(1, "login search", :passed)
+  expect planner.run(2, "export", :passed)
+    == [Verdict { item: "export", finding: :good, tests: [2] }]
+  expect planner.undecided_count() == 1 and planner.verdict("billing") is none
+  expect planner.tallies()["code"] == Tally { good: 3, bad: 0 }
+  expect planner.report(pool_of(3, "billing"), outcome) fails :unknown_pool(3)
+
+  expect planner.run(3, "billing", outcome) == [Verdict { item: "billing", finding, tests: [3] }]
+  expect planner.tallies()["code"] == tally and planner.next_pool() is none
+}
+
+test "with confirming, an item that has just failed alone isn't tested again" {
+  var planner = planner_of(8, the_four, confirms: true)
+  _ = planner.run(0, "login search export billing", :failed)
+  _ = planner.run(1, "login search", :failed)
+  expect planner.run(2, "login", :failed) == [Verdict { item: "login", finding: :bad, tests: [2] }]
+  expect planner.next_pool() == pool_of(3, "search export")
+}
+
+test "a confirmation takes its turn among the splits, ahead of any new pool" {
+  var planner = planner_of(2, ["a", "b", "c", "d", "e", "f"], confirms: true)
+  expect planner.next_pool() == pool_of(0, "a b") and planner.next_pool() == pool_of(1, "c d")
+  _ = planner.report(pool_of(0, "a b"), :failed)
+  expect planner.next_pool() == pool_of(2, "a")
+  _ = planner.report(pool_of(1, "c d"), :failed)
+  _ = planner.report(pool_of(2, "a"), :passed)
+
+  for pool in [pool_of(3, "c"), pool_of(4, "b"), pool_of(5, "e f")] {
+    expect planner.next_pool() == pool
+  }
+
+  expect planner.next_pool() is none
+}
+
+test "with confirming, two items that only fail together are both cleared" {
+  var planner = planner_of(8, ["a", "b"], confirms: true)
+  _ = planner.run(0, "a b", :failed)
+  verdicts = planner.run(1, "a", :passed) + planner.run(2, "b", :passed)
+  expect verdicts.map(verdict => verdict.finding) == [Finding.good, Finding.good]
 }
 
 test "items that a split leaves uncertain go back ahead of later ones" {

@@ -22,6 +22,12 @@ class PlannerTest(unittest.TestCase):
         self.assertEqual(planner.reported(1).items, ["a", "b"])
         self.assertEqual(planner.tallies(), {"code": Tally(good=3, bad=1)})
 
+    def test_a_last_suspect_can_be_confirmed(self):
+        planner = Planner(4, confirm_last_suspect=True)
+        for item in "abcd":
+            planner.submit(item, "code")
+        self.assertEqual(run_tests(planner, {"d"})[-1], Verdict("d", Finding.bad, [3]))
+
     def test_bad_calls_are_refused_and_leave_the_planner_usable(self):
         self.assertRaises(InvalidArgument, Planner, 0)
         planner = Planner(4)
