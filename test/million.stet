@@ -7,9 +7,18 @@ data WrongVerdicts { title: Text }
 
 // `testers` is how many pools are out at once. They're reported in a random order, and half of
 // them with their items shuffled.
-fn check(title: Str, items: Int, classes: Int, limit: Int, testers: Int, top_rate: F64) {
+fn check(
+  title: Str,
+  items: Int,
+  classes: Int,
+  limit: Int,
+  testers: Int,
+  top_rate: F64,
+  confirms: Bool = false,
+) {
   started = Clock.monotonic()
-  var planner = Planner.new(limit), rng = random.new(1), bad = Set<Text>()
+  var planner = Planner.new(limit, confirm_last_suspect: confirms)
+  var rng = random.new(1), bad = Set<Text>()
   for at in 0..items {
     class = rng.below(classes)
     planner.submit("item {at}", "class {class}")
@@ -36,6 +45,15 @@ fn check(title: Str, items: Int, classes: Int, limit: Int, testers: Int, top_rat
 fn main() {
   million = 1_000_000
   check("ten classes", items: million, classes: 10, limit: 64, testers: 8, top_rate: 0.2)
+  check(
+    "confirming",
+    items: million,
+    classes: 10,
+    limit: 64,
+    testers: 8,
+    top_rate: 0.2,
+    confirms: true,
+  )
   check("huge pools", items: million, classes: 1, limit: million, testers: 1, top_rate: 0.00002)
   check("many classes", items: 200_000, classes: 100_000, limit: 64, testers: 8, top_rate: 0.2)
   check("all at once", items: 200_000, classes: 10, limit: 64, testers: million, top_rate: 0.2)

@@ -13,15 +13,18 @@ data Running { number: Int, items: List<Int>, other_half: List<Int> }
 type Model {
   planner: Planner,
   limit: Int,
+  confirms: Bool,
   classes: List<Text> = [],
   tallies: Map<Text, Tally> = Map(),
   waiting: List<Int> = [],
-  // The groups that hold a bad item and are still to be split, oldest first.
+  // The groups that hold a bad item and are still to be split or confirmed, oldest first.
   suspects: List<List<Int>> = [],
   running: List<Running> = [],
 }
 
-fn Model.new(limit: Int) -> Model { Model { planner: Planner.new(limit), limit } }
+fn Model.new(limit: Int, confirms: Bool) -> Model {
+  Model { planner: Planner.new(limit, confirm_last_suspect: confirms), limit, confirms }
+}
 
 fn Model.rate(self, item: Int) -> F64 {
   tally = @tallies.get(@classes[item]) else Tally {}
@@ -54,6 +57,8 @@ fn Model.start_test(edit self) {
   var other_half = List<Int>()
   if @suspects.is_empty() {
     @check_cut(pool, @candidates(), aim: 0.5)
+  } else if @suspects[0].size == 1 {
+    expect pool.items == @suspects.remove(0).map(item => "{item}")
   } else {
     group = @suspects.remove(0)
     @check_cut(pool, group[..group.size - 1], aim: @fail_chance(group) / 2.0)
@@ -104,7 +109,11 @@ fn Model.finish_test(edit self, pick: Int, has_failed: Bool) {
   }
 
   group = if has_failed { pool.items } else { pool.other_half }
-  if group is [item] { found.push((item, true)) } else if group.size > 1 { @suspects.push(group) }
+  if group is [item] and (has_failed or not @confirms) {
+    found.push((item, true))
+  } else if not group.is_empty() {
+    @suspects.push(group)
+  }
 
   expect verdicts.map(verdict => (verdict.item, verdict.finding == :bad))
     == found.map(((item, is_bad)) => ("{item}", is_bad))
@@ -128,7 +137,7 @@ test "any order of calls gets the model's pools and rates" (
   start: List<Class>,
   steps: List<Step>,
 ) {
-  var model = Model.new(limit)
+  var model = Model.new(limit, confirms: each(false, true))
   for step in start.map(class => Step.submit(class)) + steps + [Step.start] {
     match step {
       :submit(class) => model.submit(class.name)
@@ -140,7 +149,7 @@ test "any order of calls gets the model's pools and rates" (
 }
 
 test "so does a long day with six testers, in which tallies are set by hand" (seed: u32) {
-  var rng = random.new(seed), model = Model.new(16)
+  var rng = random.new(seed), model = Model.new(16, confirms: each(false, true))
   for _ in 0..300 {
     for _ in 0..rng.below(4) { model.submit("class {rng.below(4)}") }
     if rng.chance(0.05) {
@@ -154,7 +163,7 @@ test "so does a long day with six testers, in which tallies are set by hand" (se
 
 // With 900 bad verdicts the first pool stops at even odds, and with none it takes all that it may.
 test "so do pools of hundreds of items, from a million verdicts" {
-  var model = Model.new(each(600, Int.max_value()))
+  var model = Model.new(each(600, Int.max_value()), confirms: false)
   model.set_tally("code", Tally { good: 1_000_000, bad: each(0, 900) })
   for _ in 0..1000 { model.submit("code") }
   for has_failed in [true, true, false, false] {

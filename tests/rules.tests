@@ -8,6 +8,7 @@ import pooling { Outcome, Planner, Pool, Test, Verdict }
 type Lab {
   planner: Planner,
   limit: Int,
+  confirms: Bool,
   is_bad: Map<Text, Bool> = Map(),
   // If the tests lie, a verdict may be wrong, but every other rule still has to hold.
   has_lied: Bool = false,
@@ -16,7 +17,9 @@ type Lab {
   verdicts: Map<Text, Verdict> = Map(),
 }
 
-fn Lab.new(limit: Int) -> Lab { Lab { planner: Planner.new(limit), limit } }
+fn Lab.new(limit: Int, confirms: Bool) -> Lab {
+  Lab { planner: Planner.new(limit, confirm_last_suspect: confirms), limit, confirms }
+}
 
 fn Lab.submit(edit self, class: Str, is_bad: Bool) {
   item = "item {@is_bad.size}"
@@ -48,6 +51,10 @@ fn Lab.finish_test(edit self, pick: Int, lies: Bool = false) {
     expect not @verdicts.has(verdict.item)
     expect @has_lied or (verdict.finding == :bad) == @is_bad[verdict.item]
     expect is_shown_by(verdict, verdict.tests.map(number => @reported[number]))
+    if @confirms and verdict.finding == :bad {
+      expect pool.items == [verdict.item] and outcome == :failed and verdict.tests == [pool.number]
+    }
+
     @verdicts[verdict.item] = verdict
   }
 
@@ -82,9 +89,10 @@ fn Lab.finish_everything(edit self) {
 }
 
 test "every choice of bad items among eight is found, at every limit" {
+  confirms = each(false, true)
   for limit in 1..=8 {
     for bad_bits in 0..256 {
-      var lab = Lab.new(limit)
+      var lab = Lab.new(limit, confirms)
       for at in 0..8 {
         lab.submit("class {at % 2}", is_bad: ((bad_bits >> at) & 1) == 1)
       }
@@ -99,7 +107,7 @@ type SmallLimit = Int where 1 <= it <= 9
 type Step = submit(Class, Bool) | submit_five_good(Class) | start | finish(u8) | lie(u8)
 
 test "the rules hold for any order of calls" (limit: SmallLimit, steps: List<Step>) {
-  var lab = Lab.new(limit)
+  var lab = Lab.new(limit, confirms: each(false, true))
   lab.submit("red", is_bad: false)
   for step in steps {
     match step {
@@ -116,7 +124,7 @@ test "the rules hold for any order of calls" (limit: SmallLimit, steps: List<Ste
 
 test "the rules hold through a long day with eight testers" (seed: u32, are_tests_flaky: Bool) {
   true_rates = [0.002, 0.02, 0.15, 0.6]
-  var rng = random.new(seed), lab = Lab.new(24)
+  var rng = random.new(seed), lab = Lab.new(24, confirms: each(false, true))
   for _ in 0..400 {
     for _ in 0..rng.below(4) {
       class = rng.below(true_rates.size)
