@@ -118,6 +118,11 @@ pub type Ledger {
     if status is :decided(verdict) { verdict.item == item and supports(@tests, verdict) }
   }
 
+  // With confirming on, a bad verdict rests on one test, in which the item failed alone.
+  claim every _, status in @statuses {
+    if @confirms and status is :decided(verdict) { is_confirmed(@tests, verdict) }
+  }
+
 pub fn Ledger.new(limit: PoolLimit, confirms: Bool) -> Ledger { Ledger { limit, confirms } }
 
 pub fn Ledger.admit(edit self, item: Str) fails Refusal {
@@ -182,6 +187,7 @@ pub fn Ledger.report(edit self, tested: Pool, outcome: Outcome) -> Progress fail
   claim if succeeds { records(old self, self, tested.number, outcome) }
   claim if succeeds { settles(old self, self, result.verdicts) }
   claim if succeeds { clears_only(tested.items, outcome, result.verdicts) }
+  claim if succeeds { decides_lone_item(tested, outcome, result.verdicts) }
   claim if succeeds { narrows(old self, self, tested.number, result.verdicts) }
   claim @statuses.size == old @statuses.size
 
@@ -279,6 +285,7 @@ fn Ledger.clear(edit self, items: [Text], passed_pool: Int) -> List<Verdict> {
   claim every at, verdict in result {
     verdict.item == items[at]
       and verdict.finding == :good
+      and verdict.tests == [passed_pool]
       and @statuses.get(items[at]) == Status.decided(verdict)
   }
 
@@ -304,11 +311,13 @@ fn Ledger.clear(edit self, items: [Text], passed_pool: Int) -> List<Verdict> {
 fn Ledger.suspect(edit self, items: [Text], evidence: [Int]) -> List<Verdict> {
   proved require 1 <= items.size <= @limit and are_distinct(items) and @are_waiting(items)
   proved require incriminates(@tests, evidence, items)
+  proved require evidence.size > 1 or @tests[evidence[0]].items == items
   spec is_settled = items.size == 1 and (evidence.size == 1 or not (old @confirms))
   claim if is_settled {
     result.size == 1
       and result[0].item == items[0]
       and result[0].finding == :bad
+      and result[0].tests == evidence
       and only_sets(old @statuses, @statuses, items, :decided(result[0]))
   } else {
     result.is_empty() and only_sets(old @statuses, @statuses, items, :held(old @numbered))
@@ -336,6 +345,7 @@ fn Ledger.suspect(edit self, items: [Text], evidence: [Int]) -> List<Verdict> {
 
 fn Ledger.decide(edit self, verdict: Verdict) {
   proved require @statuses.get(verdict.item) is some(:waiting) and supports(@tests, verdict)
+  proved require not @confirms or is_confirmed(@tests, verdict)
 
   @statuses[verdict.item] = :decided(verdict)
   @waiting -= 1
@@ -439,12 +449,31 @@ pub spec fn clears_only(tested: [Text], outcome: Outcome, verdicts: [Verdict]) -
   }
 }
 
+// Whether an item that was tested alone got its verdict from that test, and by no other.
+pub spec fn decides_lone_item(tested: Pool, outcome: Outcome, verdicts: [Verdict]) -> Bool {
+  if tested.items is [item] {
+    verdicts.first() is some(verdict)
+      and verdict.item == item
+      and (verdict.finding == :bad) == (outcome == :failed)
+      and verdict.tests == [tested.number]
+  }
+}
+
 // Whether the tests that a verdict names are enough to show it.
 pub spec fn supports(tests: Map<Int, Test>, verdict: Verdict) -> Bool {
   match verdict.finding {
     :good => verdict.tests.size == 1 and clears(tests, verdict.tests[0], verdict.item)
     :bad => incriminates(tests, verdict.tests, [verdict.item])
   }
+}
+
+// Whether a verdict is good, or else names just one test, in which its item failed alone.
+spec fn is_confirmed(tests: Map<Int, Test>, verdict: Verdict) -> Bool {
+  verdict.finding == :good
+    or (verdict.tests.size == 1
+      and tests.get(verdict.tests[0]) is some(found)
+      and found.outcome == :failed
+      and found.items == [verdict.item])
 }
 
 // Whether that pool held the item, and passed.

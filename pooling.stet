@@ -36,6 +36,7 @@ pub type Planner { ledger: Ledger, backlog: Backlog = Backlog.new() }
   // No item is ever dropped, and no verdict or reported test is ever changed.
   claim every pub method {
     @limit() == (old self).limit()
+      and @confirms() == (old self).confirms()
       and (every item: Text {
         if (old self).has(item) { @has(item) }
       })
@@ -67,6 +68,7 @@ pub type Planner { ledger: Ledger, backlog: Backlog = Backlog.new() }
 export fn Planner.new(max_pool_size: PoolLimit, confirm_last_suspect: Bool = false) -> Planner {
   claim never panics
   claim result.limit() == max_pool_size and result.unsplit_count() == 0
+  claim result.confirms() == confirm_last_suspect
   claim every item: Text { not result.has(item) }
   claim result.undecided_count() == 0 and result.tallies().is_empty()
   claim every number: Int {
@@ -182,6 +184,9 @@ export fn Planner.report(edit self, pool: Pool, outcome: Outcome) -> List<Verdic
   // No item is cleared unless the caller says that it was tested, and passed.
   claim if succeeds { ledger.clears_only(pool.items, outcome, result) }
 
+  // An item that's tested alone gets its verdict at once, with confirming on or off.
+  claim if succeeds { ledger.decides_lone_item(pool, outcome, result) }
+
   claim if succeeds { ledger.records(old @ledger, @ledger, pool.number, outcome) }
   claim if succeeds { ledger.settles(old @ledger, @ledger, result) }
   claim if succeeds { ledger.narrows(old @ledger, @ledger, pool.number, result) }
@@ -284,6 +289,7 @@ export fn Planner.set_tally(edit self, class: Str, tally: Tally) {
 // The claims above are written in these terms.
 
 pub spec fn Planner.limit(self) -> Int { @ledger.limit }
+pub spec fn Planner.confirms(self) -> Bool { @ledger.confirms }
 pub spec fn Planner.has(self, item: Text) -> Bool { @ledger.statuses.has(item) }
 spec fn Planner.ticket(self, item: Text) -> Ticket? { @backlog.tickets.get(item) }
 spec fn Planner.arrival(self, item: Text) -> Int { @ticket(item)?.arrival else -1 }
@@ -293,5 +299,5 @@ pub spec fn Planner.unsplit_count(self) -> Int { @ledger.unsplit_count() }
 
 pub spec fn Planner.largest_next_pool(self) -> Int {
   suspects = @ledger.next_suspects() else return @limit()
-  if @ledger.confirms and suspects.size == 1 { 1 } else { suspects.size - 1 }
+  if @confirms() and suspects.size == 1 { 1 } else { suspects.size - 1 }
 }

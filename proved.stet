@@ -14,7 +14,7 @@ spec fn is_truthful(planner: Planner, bad: Set<Text>) -> Bool {
   }
 }
 
-// These four laws hold for any planner, whatever calls were made on it and in whatever order.
+// These five laws hold for any planner, whatever calls were made on it and in whatever order.
 
 // A verdict only rests on the tests that it names, even if all the others lied.
 pub proof fn the_named_tests_are_enough(planner: Planner, bad: Set<Text>, item: Text) {
@@ -46,6 +46,18 @@ pub proof fn only_a_passing_pool_clears_an_item(planner: Planner, item: Text) {
   }
 }
 
+// This doesn't depend on the tests being truthful.
+pub proof fn with_confirming_a_bad_item_has_failed_alone(planner: Planner, item: Text) {
+  claim if planner.confirms()
+      and planner.verdict(item) is some(verdict)
+      and verdict.finding == :bad {
+    verdict.tests.size == 1
+      and planner.reported(verdict.tests[0]) is some(found)
+      and found.outcome == :failed
+      and found.items == [item]
+  }
+}
+
 pub proof fn no_item_is_in_two_pools_at_once(planner: Planner, one: Int, other: Int) {
   claim if planner.unreported(one) is some(first) and planner.unreported(other) is some(second) {
     one == other or every item in first.items { not second.items.has(item) }
@@ -53,12 +65,13 @@ pub proof fn no_item_is_in_two_pools_at_once(planner: Planner, one: Int, other: 
 }
 
 // Someone who submits items, and truthfully tests each pool in turn, ends with the right verdict
-// for every one.
+// for every one, with confirming on or off.
 pub fn test_everything(
   items: [Text],
   classes: [Text],
   bad: Set<Text>,
   limit: PoolLimit,
+  confirms: Bool,
 ) -> Planner {
   require classes.size == items.size
   claim never panics
@@ -67,7 +80,7 @@ pub fn test_everything(
     result.verdict(item) is some(verdict) and (verdict.finding == :bad) == bad.has(item)
   }
 
-  var planner = Planner.new(limit)
+  var planner = Planner.new(limit, confirm_last_suspect: confirms)
   for at, item in items {
     invariant every number: Int {
       planner.reported(number) is none and planner.unreported(number) is none
