@@ -219,7 +219,6 @@ pub fn Ledger.report(edit self, tested: Pool, outcome: Outcome) -> Progress fail
   if not are_same_items(tested.items, proposed) { fail :wrong_items(number) }
   if @tests.has(number) { fail :already_reported(number) }
 
-  proof permutation_has_same_items(tested.items, proposed)
   group = @close(number, outcome)
   pool = group.members[..group.pool_size]
   other_half = group.members[group.pool_size..]
