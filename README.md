@@ -51,12 +51,22 @@ It keeps every verdict, and the items of every reported pool, until you drop it.
 - **Verdicts.** An item is good once a pool that held it passes. It's bad once a pool that held it has failed and everything else in that pool has been cleared. So unless you turn confirming on, a flake in a shared pool, or two items that only fail together, can get a good item called bad.
 - **Confirming.** With this on, a last suspect that hasn't failed alone gets no verdict yet, and counts for nothing in its class. It's proposed as a pool of its own, which takes its turn among the splits, ahead of any new pool. It's bad if that fails and good if it passes, and the verdict names only that pool. An item that has just failed alone is still bad at once.
 
+## Whether to confirm
+Confirming costs one more test for each last suspect, and that item's verdict waits for it. In runs by hand of 20,000 items, with 3% bad, a limit of 16, and 2% of clean pools failing anyway, it took 7% more tests, and the good items that were called bad fell from about 44 to 10.
+
+It can't make a lying test safe:
+- A flake in an item's own test still condemns it.
+- Two items that only fail together can now both be cleared, since each passes without the other.
+- A test that passes when it should fail still clears a bad item, and that includes the confirming test.
+
 ## What's proved
-These hold for any order of calls, with any number of pools out at once. A test is truthful if it fails exactly when its pool holds a bad item.
+These hold for any order of calls, with any number of pools out at once, and with confirming on or off. A test is truthful if it fails exactly when its pool holds a bad item.
 - No call panics or runs forever, whether or not the tests are truthful.
 - A verdict is right if the tests that it names were truthful, and those are all tests that you reported.
 - An item is cleared only by a passing pool that contained it.
 - A result is recorded for exactly the items that you say were tested, and clears no others.
+- With confirming on, an item is called bad only by a test in which it failed alone, whether or not the tests are truthful.
+- An item that's tested alone gets its verdict from that report, and the verdict names only that pool.
 - `report` returns each verdict once, and a verdict never changes.
 - The queue holds exactly the items that wait, once each, and `next_pool` doesn't return none while one does. If it returns none and every pool has been reported, every item has its verdict.
 - The two halves of a split hold all of its suspects. When a half fails, the items of the other half wait again, with no verdict.
@@ -69,7 +79,7 @@ These hold for any order of calls, with any number of pools out at once. A test 
 - Counting a verdict adds one to its class's good or bad count, after halving both if there are 32 bad ones or more, or if the good count can't grow. That `report` counts each verdict once, in the right class and as the right kind, is only tested.
 - `submit` and `report` refuse only what the table says, and give the right reason. A refused call changes nothing.
 
-It's also proved that if you submit items and then truthfully test each pool in turn, the tests come to an end with the right verdict for every item (proved.stet).
+It's also proved that if you submit items and then truthfully test each pool in turn, the tests come to an end with the right verdict for every item, with confirming on or off (proved.stet). That they also come to an end with several pools out at once is only tested.
 
 The proofs assume that memory doesn't run out, and that the toolchain's collections keep their own claims. They stop at the Stet calls, and don't cover the code that passes values to and from Python.
 
@@ -77,6 +87,6 @@ The proofs assume that memory doesn't run out, and that the toolchain's collecti
 A size limit has to be at least 1, and a count at least 0. Their types check that when you make one, and Python raises `InvalidArgument`.
 
 ## What's only tested
-- **The choices.** That's the rate that a class's counts give, which items follow the first into a pool and how many, and where a split is cut. A slip there costs tests, and can't make a verdict wrong. tests/choices.tests checks each pool, cut and rate against a plain model of "How it chooses", and the queue is also compared with a plain list.
-- **The savings.** In simulated runs of 20,000 items, the planner uses within 10% of the fewest tests that any method could average. Those runs have one to three classes, at least 2% bad items overall, room for large pools, and one pool out at a time. It does worse when it has less to learn from. At 0.5% bad, runs by hand took 2.2 times the fewest with 1,000 classes, and 3.6 times with every pool taken before any was reported.
+- **The choices.** That's the rate that a class's counts give, which items follow the first into a pool and how many, where a split is cut, and the turn that each split or confirmation takes. A slip there costs tests, and can't make a verdict wrong. tests/choices.tests checks each pool, cut and rate against a plain model of "How it chooses", and the queue is also compared with a plain list.
+- **The savings.** In simulated runs of 20,000 items, the planner uses within 10% of the fewest tests that any method could average. Those runs have one to three classes, at least 2% bad items overall, room for large pools, one pool out at a time, and confirming off. It does worse when it has less to learn from. At 0.5% bad, runs by hand took 2.2 times the fewest with 1,000 classes, and 3.6 times with every pool taken before any was reported.
 - **The rest.** That's the order of a report's verdicts and of `unreported_pools`, that the latter lists each pool only once, and the calls from Python. The time and memory above were measured by hand.
