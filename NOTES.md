@@ -11,6 +11,10 @@
 9. A result counts only for exactly the items that I say were tested.
 10. With confirming on, no item is called bad unless it failed a test alone, whether or not my tests tell the truth.
 11. With confirming on or off, truthful tests come to an end, with exactly one verdict for every item, and the right one.
+12. A restored planner answers every series of calls exactly as the saved one would have.
+13. Whatever bytes I give, restoring either refuses them or gives a planner that keeps all of these rules. It never takes memory far beyond their size.
+14. The list of verdicts and the list of undecided items together name every submitted item exactly once, and a verdict's place in its list never changes.
+15. Every later version reads the saves that this one writes.
 
 ## Other rules that a user would notice
 - While a class's count of bad verdicts is 32 or more, each new verdict first halves both of its counts. That goes for a tally that was set by hand too.
