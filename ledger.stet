@@ -47,8 +47,8 @@ pub Refusal is Shown {
   }
 }
 
-// A held item belongs to the group with that number.
-pub type Status = waiting | held(Int) | decided(Verdict)
+// A held item belongs to the group with that number. A decided one has the verdict at that place.
+pub type Status = waiting | held(Int) | decided(Int)
 
 // Items that are out of the queue until one pool, which has the group's number, is reported.
 data Group {
@@ -69,6 +69,8 @@ pub type Ledger {
   pub readonly confirms: Bool,
   pub readonly statuses: Map<Text, Status> = Map(),
   pub readonly tests: Map<Int, Test> = Map(),
+  // These are in the order that reports returned them.
+  pub readonly verdicts: List<Verdict> = [],
   pub readonly waiting: Size = 0,
   groups: Map<Int, Group> = Map(),
   // Groups get their numbers as they form, and are proposed in that order. So those from
@@ -113,15 +115,18 @@ pub type Ledger {
     group.pool_size == group.members.size or incriminates(@tests, group.evidence, group.members)
   }
 
-  // A verdict is shown by the tests that it names.
+  // A decided item has exactly one verdict in the list, and the list has no others.
   claim every item, status in @statuses {
-    if status is :decided(verdict) { verdict.item == item and supports(@tests, verdict) }
+    if status is :decided(at) { 0 <= at < @verdicts.size and @verdicts[at].item == item }
   }
 
+  claim every at, verdict in @verdicts { @statuses.get(verdict.item) == Status.decided(at) }
+
+  // A verdict is shown by the tests that it names.
+  claim every verdict in @verdicts { supports(@tests, verdict) }
+
   // With confirming on, a bad verdict rests on one test, in which the item failed alone.
-  claim every _, status in @statuses {
-    if @confirms and status is :decided(verdict) { is_confirmed(@tests, verdict) }
-  }
+  claim every verdict in @verdicts { not @confirms or is_confirmed(@tests, verdict) }
 
 pub fn Ledger.new(limit: PoolLimit, confirms: Bool) -> Ledger { Ledger { limit, confirms } }
 
@@ -132,7 +137,7 @@ pub fn Ledger.admit(edit self, item: Str) fails Refusal {
 }
 
 pub fn Ledger.verdict(self, item: Str) -> Verdict? {
-  if @statuses.get(item) is some(:decided(verdict)) { verdict } else { none }
+  if @statuses.get(item) is some(:decided(at)) { @verdicts[at] } else { none }
 }
 
 pub fn Ledger.unreported_pool(self, number: Int) -> Pool? {
@@ -186,6 +191,7 @@ pub fn Ledger.report(edit self, tested: Pool, outcome: Outcome) -> Progress fail
   claim if fails { identical(self, old self) }
   claim if succeeds { records(old self, self, tested.number, outcome) }
   claim if succeeds { settles(old self, self, result.verdicts) }
+  claim if succeeds { @verdicts == old @verdicts + result.verdicts }
   claim if succeeds { clears_only(tested.items, outcome, result.verdicts) }
   claim if succeeds { decides_lone_item(tested, outcome, result.verdicts) }
   claim if succeeds { narrows(old self, self, tested.number, result.verdicts) }
@@ -280,12 +286,12 @@ fn Ledger.close(edit self, number: Int, outcome: Outcome) -> Group {
 fn Ledger.clear(edit self, items: [Text], passed_pool: Int) -> List<Verdict> {
   proved require are_distinct(items) and @are_waiting(items)
   proved require every item in items { clears(@tests, passed_pool, item) }
-  claim result.size == items.size
+  claim result.size == items.size and @verdicts == old @verdicts + result
   claim every at, verdict in result {
     verdict.item == items[at]
       and verdict.finding == :good
       and verdict.tests == [passed_pool]
-      and @statuses.get(items[at]) == Status.decided(verdict)
+      and @statuses.get(items[at]) == Status.decided(old @verdicts.size + at)
   }
 
   claim every item: Text {
@@ -294,7 +300,7 @@ fn Ledger.clear(edit self, items: [Text], passed_pool: Int) -> List<Verdict> {
 
   verdicts = items.map(item => Verdict { item, finding: :good, tests: [passed_pool] })
   for at, verdict in verdicts {
-    invariant every done in 0..at { @statuses.get(items[done]) == Status.decided(verdicts[done]) }
+    invariant @verdicts == old @verdicts + verdicts[..at]
     invariant every item: Text {
       items[..at].has(item) or @statuses.get(item) == (old @statuses).get(item)
     }
@@ -317,11 +323,12 @@ fn Ledger.suspect(edit self, items: [Text], evidence: [Int]) -> List<Verdict> {
       and result[0].item == items[0]
       and result[0].finding == :bad
       and result[0].tests == evidence
-      and only_sets(old @statuses, @statuses, items, :decided(result[0]))
+      and only_sets(old @statuses, @statuses, items, :decided(old @verdicts.size))
   } else {
     result.is_empty() and only_sets(old @statuses, @statuses, items, :held(old @numbered))
   }
 
+  claim @verdicts == old @verdicts + result
   claim @numbered == old @numbered + if is_settled { 0 } else { 1 }
   claim is_settled or @groups[old @numbered].members == items
   claim every other: Int {
@@ -346,7 +353,8 @@ fn Ledger.decide(edit self, verdict: Verdict) {
   proved require @statuses.get(verdict.item) is some(:waiting) and supports(@tests, verdict)
   proved require not @confirms or is_confirmed(@tests, verdict)
 
-  @statuses[verdict.item] = :decided(verdict)
+  @statuses[verdict.item] = :decided(@verdicts.size)
+  @verdicts.push(verdict)
   @waiting -= 1
 }
 
@@ -531,6 +539,7 @@ pub spec fn narrows(before: Ledger, after: Ledger, number: Int, verdicts: [Verdi
 // Whether the tests and verdicts are all as they were.
 pub spec fn settles_nothing(before: Ledger, after: Ledger) -> Bool {
   identical(after.tests, before.tests)
+    and after.verdicts == before.verdicts
     and every item: Text { after.verdict(item) == before.verdict(item) }
 }
 

@@ -48,6 +48,9 @@ pub type Planner { ledger: Ledger, backlog: Backlog = Backlog.new() }
       }
   }
 
+  // A verdict's place in the list never changes.
+  claim every pub method { @all_verdicts().starts_with((old self).all_verdicts()) }
+
   // Only a verdict, or a tally that's set by hand, changes what has been learned.
   claim every pub method except [set_tally] {
     @undecided_count() < (old self).undecided_count()
@@ -189,6 +192,7 @@ export fn Planner.report(edit self, pool: Pool, outcome: Outcome) -> List<Verdic
 
   claim if succeeds { ledger.records(old @ledger, @ledger, pool.number, outcome) }
   claim if succeeds { ledger.settles(old @ledger, @ledger, result) }
+  claim if succeeds { @all_verdicts() == (old self).all_verdicts() + result }
   claim if succeeds { ledger.narrows(old @ledger, @ledger, pool.number, result) }
   claim if succeeds {
     @undecided_count() == (old self).undecided_count() - result.size
@@ -252,6 +256,16 @@ export fn Planner.verdict(self, item: Str) -> Verdict? {
   @ledger.verdict(item)
 }
 
+// Returns the verdicts that follow the first `count`, in the order that reports returned them. Pass
+// the number that you've dealt with, to get the rest.
+export fn Planner.verdicts_after(self, count: Count) -> List<Verdict> {
+  claim never panics
+  claim result.size == max(@all_verdicts().size - count, 0)
+  claim every at, verdict in result { verdict == @all_verdicts()[count + at] }
+
+  if count >= @ledger.verdicts.size { [] } else { @ledger.verdicts[count..] }
+}
+
 // Returns the items and outcome of a pool that has been reported, such as one that a verdict names.
 export fn Planner.reported(self, number: Int) -> Test? {
   claim never panics
@@ -291,6 +305,7 @@ export fn Planner.set_tally(edit self, class: Str, tally: Tally) {
 pub spec fn Planner.limit(self) -> Int { @ledger.limit }
 pub spec fn Planner.confirms(self) -> Bool { @ledger.confirms }
 pub spec fn Planner.has(self, item: Text) -> Bool { @ledger.statuses.has(item) }
+pub spec fn Planner.all_verdicts(self) -> [Verdict] { @ledger.verdicts }
 spec fn Planner.ticket(self, item: Text) -> Ticket? { @backlog.tickets.get(item) }
 spec fn Planner.arrival(self, item: Text) -> Int { @ticket(item)?.arrival else -1 }
 pub spec fn Planner.is_waiting(self, item: Text) -> Bool { @ledger.is_waiting(item) }

@@ -265,6 +265,25 @@ test "a refused call changes nothing" {
   expect planner.rate("code") == untouched.rate("code") and planner.next_pool() is none
 }
 
+test "the verdicts after a count are in the order that reports returned them" {
+  var planner = planner_of(2, ["a", "b", "c", "d"])
+  expect planner.next_pool() == pool_of(0, "a b") and planner.next_pool() == pool_of(1, "c d")
+  _ = planner.report(pool_of(1, "c d"), :passed)
+  _ = planner.report(pool_of(0, "a b"), :failed)
+  _ = planner.run(2, "a", :passed)
+
+  last = Verdict { item: "b", finding: :bad, tests: [0, 2] }
+  expect planner.verdicts_after(0) == [
+    Verdict { item: "c", finding: :good, tests: [1] },
+    Verdict { item: "d", finding: :good, tests: [1] },
+    Verdict { item: "a", finding: :good, tests: [2] },
+    last,
+  ]
+
+  expect planner.verdicts_after(3) == [last]
+  for count in [4, 5, Int.max_value()] { expect planner.verdicts_after(count).is_empty() }
+}
+
 test "a refusal says what was wrong" {
   expect "{Refusal.duplicate_item("a")}" == "item a has already been submitted"
   expect "{Refusal.unknown_pool(7)}" == "pool 7 hasn't been proposed"

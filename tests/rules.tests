@@ -47,7 +47,9 @@ fn Lab.finish_test(edit self, pick: Int, lies: Bool = false) {
   @has_lied = @has_lied or lies
   @reported[pool.number] = Test { items: pool.items, outcome }
 
-  for verdict in @planner.report(pool, outcome) {
+  verdicts = @planner.report(pool, outcome)
+  expect @planner.verdicts_after(@verdicts.size) == verdicts
+  for verdict in verdicts {
     expect not @verdicts.has(verdict.item)
     expect @has_lied or (verdict.finding == :bad) == @is_bad[verdict.item]
     expect is_shown_by(verdict, verdict.tests.map(number => @reported[number]))
@@ -83,7 +85,7 @@ fn Lab.finish_everything(edit self) {
     @finish_test(0)
   }
 
-  expect @verdicts.size == @is_bad.size
+  expect @verdicts.size == @is_bad.size and @planner.verdicts_after(0) == @verdicts.values()
   for item, verdict in @verdicts { expect @planner.verdict(item) == verdict }
   for number, reported in @reported { expect @planner.reported(number) == reported }
 }
