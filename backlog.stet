@@ -5,6 +5,9 @@
 import ./queue { Queue, Ticket }
 import ./rates { Rates, Tally }
 
+// An item and its class, as they were submitted.
+pub data Submission { item: Text, class: Text }
+
 pub type Backlog {
   pub readonly rates: Rates = Rates.new(),
   // Each item has a ticket here, whether or not it's in the queue.
@@ -31,6 +34,13 @@ pub fn Backlog.rate_of(self, item: Str) -> F64 {
   proved require @tickets.has(item)
 
   @rates.of(@tickets[item].class)
+}
+
+// Returns every item, in the order of arrival.
+pub fn Backlog.submissions(self) -> List<Submission> {
+  var tickets = @tickets.values()
+  tickets.sort_by(ticket => ticket.arrival)
+  tickets.map(ticket => Submission { item: ticket.item, class: ticket.class })
 }
 
 pub fn Backlog.admit(edit self, ticket: Ticket) {

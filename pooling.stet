@@ -23,6 +23,7 @@ pub type Outcome = ledger.Outcome
 pub type Pool = ledger.Pool
 pub type PoolLimit = ledger.PoolLimit
 pub type Refusal = ledger.Refusal
+pub type Submission = backlog.Submission
 pub type Tally = rates.Tally
 pub type Test = ledger.Test
 pub type Verdict = ledger.Verdict
@@ -247,6 +248,25 @@ export fn Planner.undecided_count(self) -> Size {
   claim (result == 0) == every item: Text { not @has(item) or @verdict(item) is not none }
 
   @backlog.tickets.size
+}
+
+// Returns each item that has no verdict yet, in the order submitted, whether it's waiting, in a
+// pool or a suspect.
+export fn Planner.undecided_items(self) -> List<Submission> {
+  claim never panics
+  claim every found in result { @has(found.item) and @verdict(found.item) is none }
+  claim every item: Text {
+    if @has(item) and @verdict(item) is none {
+      any found in result { found.item == item }
+    }
+  }
+
+  claim every found in result { @ticket(found.item)?.class == found.class }
+  claim every i in 0..result.size {
+    every j in 0..i { @arrival(result[j].item) < @arrival(result[i].item) }
+  }
+
+  @backlog.submissions()
 }
 
 // Returns an item's verdict, or none if it doesn't have one yet or was never submitted.

@@ -284,6 +284,20 @@ test "the verdicts after a count are in the order that reports returned them" {
   for count in [4, 5, Int.max_value()] { expect planner.verdicts_after(count).is_empty() }
 }
 
+test "the undecided items are in the order submitted, whether waiting, in a pool or suspect" {
+  var planner = planner_of(4, ["f", "e", "d", "c", "b"])
+  planner.submit("a", "docs")
+  _ = planner.run(0, "f e d c", :failed)
+  _ = planner.run(1, "f e", :passed)
+  expect planner.next_pool() == pool_of(2, "d")
+  expect planner.undecided_items() == [
+    Submission { item: "d", class: "code" },
+    Submission { item: "c", class: "code" },
+    Submission { item: "b", class: "code" },
+    Submission { item: "a", class: "docs" },
+  ]
+}
+
 test "a refusal says what was wrong" {
   expect "{Refusal.duplicate_item("a")}" == "item a has already been submitted"
   expect "{Refusal.unknown_pool(7)}" == "pool 7 hasn't been proposed"

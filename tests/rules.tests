@@ -2,13 +2,14 @@
 // order, and items that arrive in between.
 import random
 
-import pooling { Outcome, Planner, Pool, Test, Verdict }
+import pooling { Outcome, Planner, Pool, Submission, Test, Verdict }
 
 // A user of the package, who keeps their own record of all that has happened.
 type Lab {
   planner: Planner,
   limit: Int,
   confirms: Bool,
+  submitted: List<Submission> = [],
   is_bad: Map<Text, Bool> = Map(),
   // If the tests lie, a verdict may be wrong, but every other rule still has to hold.
   has_lied: Bool = false,
@@ -24,6 +25,7 @@ fn Lab.new(limit: Int, confirms: Bool) -> Lab {
 fn Lab.submit(edit self, class: Str, is_bad: Bool) {
   item = "item {@is_bad.size}"
   @planner.submit(item, class)
+  @submitted.push(Submission { item, class })
   @is_bad[item] = is_bad
 }
 
@@ -66,6 +68,7 @@ fn Lab.finish_test(edit self, pick: Int, lies: Bool = false) {
 fn Lab.check_progress(self) {
   expect @planner.unreported_pools() == @running
   expect @planner.undecided_count() == @is_bad.size - @verdicts.size
+  expect @planner.undecided_items() == @submitted.filter(each => not @verdicts.has(each.item))
 }
 
 fn is_shown_by(verdict: Verdict, tests: [Test]) -> Bool {
