@@ -43,12 +43,12 @@ pub fn Backlog.submissions(self) -> List<Submission> {
   tickets.map(ticket => Submission { item: ticket.item, class: ticket.class })
 }
 
+// Gives an item its ticket. It isn't in the queue yet.
 pub fn Backlog.admit(edit self, ticket: Ticket) {
   proved require not @tickets.has(ticket.item)
   proved require every _, earlier in @tickets { earlier.arrival < ticket.arrival }
 
   @tickets[ticket.item] = ticket
-  @enqueue(ticket.item)
 }
 
 pub fn Backlog.enqueue(edit self, item: Str) {

@@ -3,6 +3,8 @@
 // Every verdict is decided here. The ledger knows nothing about risk: its caller chooses who shares
 // a pool and where a split falls, and no such choice can make a verdict wrong.
 
+part ledger_record
+
 must not panic
 
 // The most items that one test can take.
@@ -35,6 +37,7 @@ pub type Refusal =
   | unknown_pool(Int)
   | already_reported(Int)
   | wrong_items(Int)
+  | unreadable_save
 
 pub Refusal is Shown {
   fn text(self) -> Text {
@@ -43,6 +46,7 @@ pub Refusal is Shown {
       :unknown_pool(number) => "pool {number} hasn't been proposed"
       :already_reported(number) => "pool {number} has already been reported"
       :wrong_items(number) => "pool {number} wasn't proposed with those items"
+      :unreadable_save => "the save is damaged, or isn't in a format that this version knows"
     }
   }
 }
@@ -51,7 +55,7 @@ pub Refusal is Shown {
 pub type Status = waiting | held(Int) | decided(Int)
 
 // Items that are out of the queue until one pool, which has the group's number, is reported.
-data Group {
+pub data Group {
   members: List<Text>,
   // The pool is this many of the first members, and the rest are the other half of a split. It's 0
   // until the pool is proposed.
@@ -86,6 +90,8 @@ pub type Ledger {
   claim every number in 0..@proposed { @groups.has(number) or @tests.has(number) }
   claim every number in @proposed..@numbered { @groups.has(number) }
   claim every number, _ in @tests { 0 <= number < @proposed and not @groups.has(number) }
+
+  claim every _, found in @tests { 1 <= found.items.size <= @limit }
 
   // A held item is in exactly one group, once, and a group has no other items.
   claim every item, status in @statuses {

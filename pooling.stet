@@ -16,6 +16,7 @@ import ./ledger { Ledger }
 import ./queue { Ticket }
 import ./rates
 import ./risk
+import ./save { Save }
 
 pub type Count = rates.Count
 pub type Finding = ledger.Finding
@@ -103,6 +104,7 @@ export fn Planner.submit(edit self, item: Str, class: Str) fails Refusal {
   ticket = Ticket { item, class, arrival: @ledger.statuses.size }
   @ledger.admit(item)
   @backlog.admit(ticket)
+  @backlog.enqueue(item)
 }
 
 // Proposes a pool to test. Call it again before you report to test several at once, since pools
@@ -318,6 +320,33 @@ export fn Planner.set_tally(edit self, class: Str, tally: Tally) {
   claim identical(@ledger, old @ledger)
 
   @backlog.set_tally(class, tally)
+}
+
+// Returns all that the planner knows, as bytes for you to store and give to `restore`.
+export fn Planner.save(self) -> List<u8> {
+  claim never panics
+
+  Save { record: @ledger.record(), undecided: @undecided_items(), tallies: @tallies() }.write()
+}
+
+// Makes a planner that carries on from where one was saved. It refuses bytes that are damaged or
+// aren't a save, though a careful forgery can pass.
+export fn Planner.restore(saved: [u8]) -> Planner fails Refusal {
+  claim never panics
+  claim if fails { fails :unreadable_save }
+
+  contents = Save.read(saved) else fail :unreadable_save
+  Save { record, undecided, tallies } = take contents
+  restored = Ledger.restore(record, undecided.map(each => each.item)) else fail :unreadable_save
+
+  var planned = Backlog.new()
+  for class, tally in tallies { planned.set_tally(class, tally) }
+  for arrival, submission in undecided {
+    planned.admit(Ticket { item: submission.item, class: submission.class, arrival })
+    if restored.statuses.get(submission.item) is some(:waiting) { planned.enqueue(submission.item) }
+  }
+
+  Planner { ledger: restored, backlog: planned }
 }
 
 // The claims above are written in these terms.

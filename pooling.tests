@@ -15,6 +15,9 @@ fn Planner.run(edit self, number: Int, items: Str, outcome: Outcome) -> List<Ver
   @report(pool_of(number, items), outcome)
 }
 
+// Saves the planner, and goes on with one that's restored from that.
+fn Planner.restart(edit self) { self = Planner.restore(@save()) }
+
 // Tests one pool at a time until none is left, and returns them all, as in ["a b", "a"].
 fn Planner.test_all(edit self, bad: [Text]) -> List<Text> {
   var pools = List<Text>()
@@ -271,6 +274,7 @@ test "the verdicts after a count are in the order that reports returned them" {
   _ = planner.report(pool_of(1, "c d"), :passed)
   _ = planner.report(pool_of(0, "a b"), :failed)
   _ = planner.run(2, "a", :passed)
+  if each(false, true) { planner.restart() }
 
   last = Verdict { item: "b", finding: :bad, tests: [0, 2] }
   expect planner.verdicts_after(0) == [
@@ -282,6 +286,7 @@ test "the verdicts after a count are in the order that reports returned them" {
 
   expect planner.verdicts_after(3) == [last]
   for count in [4, 5, Int.max_value()] { expect planner.verdicts_after(count).is_empty() }
+  expect planner.undecided_items().is_empty()
 }
 
 test "the undecided items are in the order submitted, whether waiting, in a pool or suspect" {
@@ -303,4 +308,128 @@ test "a refusal says what was wrong" {
   expect "{Refusal.unknown_pool(7)}" == "pool 7 hasn't been proposed"
   expect "{Refusal.already_reported(7)}" == "pool 7 has already been reported"
   expect "{Refusal.wrong_items(7)}" == "pool 7 wasn't proposed with those items"
+  expect "{Refusal.unreadable_save}"
+    == "the save is damaged, or isn't in a format that this version knows"
+}
+
+fn of_code(items: Str) -> List<Submission> {
+  items.words().map(item => Submission { item, class: "code" })
+}
+
+// Pool 0 failed, pool 1 passed, and pool 2 is out.
+fn planner_in_a_split() -> Planner {
+  var planner = planner_of(8, the_four)
+  _ = planner.run(0, "login search export billing", :failed)
+  _ = planner.run(1, "login search", :passed)
+  expect planner.next_pool() == pool_of(2, "export")
+  planner
+}
+
+test "a restored planner finishes a split, and leaves the original as it was" {
+  original = planner_in_a_split()
+  var planner = Planner.restore(original.save())
+  expect planner.unreported_pools() == [pool_of(2, "export")] and planner.next_pool() is none
+  expect planner.undecided_items() == of_code("export billing")
+  expect planner.tallies() == Map<Text, Tally>.of_pairs([("code", Tally { good: 2, bad: 0 })])
+  expect planner.verdict("login") == Verdict { item: "login", finding: :good, tests: [1] }
+  expect planner.reported(0) == Test { items: the_four, outcome: :failed }
+  expect planner.submit("login", "code") fails :duplicate_item("login")
+  expect planner.report(pool_of(1, "login search"), :passed) fails :already_reported(1)
+  expect planner.report(pool_of(2, "export"), :passed) == [
+    Verdict { item: "export", finding: :good, tests: [2] },
+    Verdict { item: "billing", finding: :bad, tests: [0, 1, 2] },
+  ]
+
+  expect original.unreported_pools() == [pool_of(2, "export")] and original.undecided_count() == 2
+}
+
+test "splits and confirmations keep their turns through a restart" {
+  var planner = planner_of(2, ["a", "b", "c", "d", "e", "f"], confirms: true)
+  expect planner.next_pool() == pool_of(0, "a b") and planner.next_pool() == pool_of(1, "c d")
+  _ = planner.report(pool_of(0, "a b"), :failed)
+  expect planner.next_pool() == pool_of(2, "a")
+  _ = planner.report(pool_of(1, "c d"), :failed)
+  _ = planner.report(pool_of(2, "a"), :passed)
+  planner.restart()
+
+  for pool in [pool_of(3, "c"), pool_of(4, "b"), pool_of(5, "e f")] {
+    expect planner.next_pool() == pool
+  }
+
+  expect planner.report(pool_of(3, "c"), :passed)
+    == [Verdict { item: "c", finding: :good, tests: [3] }]
+  expect planner.verdict("d") is none
+}
+
+test "items keep their classes and their places in the queue through a restart" {
+  var planner = planner_of(4, ["a", "b", "c", "d", "e", "f"])
+  _ = planner.run(0, "a b c d", :failed)
+  _ = planner.run(1, "a b", :failed)
+  planner.submit("g", "docs")
+  planner.restart()
+
+  g = Submission { item: "g", class: "docs" }
+  expect planner.undecided_items() == of_code("a b c d e f") + [g]
+  expect planner.run(2, "a", :passed) == [
+    Verdict { item: "a", finding: :good, tests: [2] },
+    Verdict { item: "b", finding: :bad, tests: [1, 2] },
+  ]
+
+  planner.restart()
+  expect planner.next_pool() == pool_of(3, "c g d")
+  expect planner.undecided_items() == of_code("c d e f") + [g]
+}
+
+test "a restored planner doesn't know a pool that was proposed after the save" {
+  var original = planner_of(8, ["login", "search"])
+  saved = original.save()
+  late = pool_of(0, "login search")
+  expect original.next_pool() == late
+
+  var planner = Planner.restore(saved)
+  expect planner.report(late, :passed) fails :unknown_pool(0)
+  planner.submit("billing", "code")
+  expect planner.next_pool() == pool_of(0, "login search billing")
+  expect planner.report(late, :passed) fails :wrong_items(0)
+  expect planner.undecided_count() == 3
+}
+
+test "a save that's cut short, added to or changed in any byte is refused" {
+  saved = planner_in_a_split().save()
+  expect Planner.restore(saved + [0]) fails :unreadable_save
+  expect Planner.restore(saved + saved) fails :unreadable_save
+  expect Planner.restore("hello") fails :unreadable_save
+  for at in 0..saved.size {
+    expect Planner.restore(saved[..at]) fails :unreadable_save
+    var changed = copy saved
+    for step in 1..=255 {
+      changed[at] = saved[at] +% u8(step)
+      expect Planner.restore(changed) fails :unreadable_save
+    }
+  }
+
+  expect Planner.restore(saved).save() == saved
+}
+
+test "odd names and the largest numbers come through a restart unchanged" {
+  names: List<Text> = ["", "a\nb", "a\0b", "\"", "\u{e9}", "e\u{301}"]
+  tally = Tally { good: Int.max_value(), bad: 0 }
+  var planner = Planner.new(Int.max_value())
+  for name in names { planner.submit(name, class: name) }
+  planner.set_tally("unused", tally)
+  planner.restart()
+
+  expect planner.undecided_items() == names.map(name => Submission { item: name, class: name })
+  expect planner.tallies() == Map<Text, Tally>.of_pairs([("unused", tally)])
+  expect planner.next_pool() == Pool { number: 0, items: names }
+}
+
+test "an empty planner keeps its limit through a restart" {
+  var planner = Planner.new(1)
+  planner.restart()
+  expect planner.verdicts_after(0).is_empty() and planner.undecided_items().is_empty()
+  expect planner.tallies().is_empty() and planner.next_pool() is none
+
+  for item in ["a", "b"] { planner.submit(item, "code") }
+  expect planner.next_pool() == pool_of(0, "a") and planner.next_pool() == pool_of(1, "b")
 }

@@ -1,0 +1,23 @@
+// The bytes that a planner is saved as.
+//
+// Every later version has to read them, so saved/ records this type and all the types inside it.
+// A name is written out in full wherever it's used. If a save could refer to one, a few bytes could
+// ask for any number of copies of a long name.
+import bytes { Bytes }
+
+import ./backlog { Submission }
+import ./envelope
+import ./ledger { Record }
+import ./rates { Tally }
+
+pub data Save is Bytes {
+  record: Record,
+  // These are in the order submitted, which is all that the queue needs to put them in their
+  // places.
+  undecided: List<Submission>,
+  tallies: Map<Text, Tally>,
+}
+
+pub fn Save.write(self) -> List<u8> { envelope.wrap(bytes.encode(self)) }
+
+pub fn Save.read(saved: [u8]) -> Save? { bytes.try_decode<Save>(try envelope.unwrap(saved)) }
