@@ -130,7 +130,7 @@ fn Model.finish_test(edit self, pick: Int, has_failed: Bool) {
 type Class = red | green | blue
 type SmallLimit = Int where 1 <= it <= 9
 type BadCount = Int where 0 <= it <= 40
-type Step = submit(Class) | set_tally(Class, u8, BadCount) | start | finish(u8, Bool)
+type Step = submit(Class) | set_tally(Class, u8, BadCount) | start | finish(u8, Bool) | restart
 
 test "any order of calls gets the model's pools and rates" (
   limit: SmallLimit,
@@ -144,6 +144,7 @@ test "any order of calls gets the model's pools and rates" (
       :set_tally(class, good, bad) => model.set_tally(class.name, Tally { good, bad })
       :start => model.start_test()
       :finish(pick, has_failed) => model.finish_test(pick, has_failed)
+      :restart => model.planner = Planner.restore(model.planner.save())
     }
   }
 }

@@ -109,7 +109,7 @@ test "every choice of bad items among eight is found, at every limit" {
 
 type Class = red | green | blue
 type SmallLimit = Int where 1 <= it <= 9
-type Step = submit(Class, Bool) | submit_five_good(Class) | start | finish(u8) | lie(u8)
+type Step = submit(Class, Bool) | submit_five_good(Class) | start | finish(u8) | lie(u8) | restart
 
 test "the rules hold for any order of calls" (limit: SmallLimit, steps: List<Step>) {
   var lab = Lab.new(limit, confirms: each(false, true))
@@ -121,6 +121,7 @@ test "the rules hold for any order of calls" (limit: SmallLimit, steps: List<Ste
       :start => lab.start_test()
       :finish(pick) => lab.finish_test(pick)
       :lie(pick) => lab.finish_test(pick, lies: true)
+      :restart => lab.planner = Planner.restore(lab.planner.save())
     }
   }
 
