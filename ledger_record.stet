@@ -100,7 +100,7 @@ fn Record.has_valid_evidence(self, statuses: Map<Text, Status>) -> Bool {
     and @verdicts.all(verdict => match verdict.finding {
       :good => passes.has(verdict.item)
       :bad => @leaves(passes, verdict.tests, [verdict.item])
-        and (verdict.tests.size == 1 or not @confirms)
+        and (not @confirms or (verdict.tests is [number] and @tests[number].items.size == 1))
     })
 }
 
