@@ -37,7 +37,8 @@ pub type Refusal =
   | unknown_pool(Int)
   | already_reported(Int)
   | wrong_items(Int)
-  | unreadable_save
+  // This holds the number of bytes that were given.
+  | unreadable_save(Int)
 
 pub Refusal is Shown {
   fn text(self) -> Text {
@@ -46,7 +47,7 @@ pub Refusal is Shown {
       :unknown_pool(number) => "pool {number} hasn't been proposed"
       :already_reported(number) => "pool {number} has already been reported"
       :wrong_items(number) => "pool {number} wasn't proposed with those items"
-      :unreadable_save => "the save is damaged, or isn't in a format that this version knows"
+      :unreadable_save(size) => "this version can't read a save from those {size} bytes"
     }
   }
 }

@@ -333,11 +333,12 @@ export fn Planner.save(self) -> List<u8> {
 // aren't a save, though a careful forgery can pass.
 export fn Planner.restore(saved: [u8]) -> Planner fails Refusal {
   claim never panics
-  claim if fails { fails :unreadable_save }
+  claim if fails { fails :unreadable_save(size) and size == saved.size }
 
-  contents = Save.read(saved) else fail :unreadable_save
+  refusal = Refusal.unreadable_save(saved.size)
+  contents = Save.read(saved) else fail refusal
   Save { record, undecided, tallies } = take contents
-  restored = Ledger.restore(record, undecided.map(each => each.item)) else fail :unreadable_save
+  restored = Ledger.restore(record, undecided.map(each => each.item)) else fail refusal
 
   var planned = Backlog.new()
   for class, tally in tallies { planned.set_tally(class, tally) }

@@ -308,8 +308,7 @@ test "a refusal says what was wrong" {
   expect "{Refusal.unknown_pool(7)}" == "pool 7 hasn't been proposed"
   expect "{Refusal.already_reported(7)}" == "pool 7 has already been reported"
   expect "{Refusal.wrong_items(7)}" == "pool 7 wasn't proposed with those items"
-  expect "{Refusal.unreadable_save}"
-    == "the save is damaged, or isn't in a format that this version knows"
+  expect "{Refusal.unreadable_save(7)}" == "this version can't read a save from those 7 bytes"
 }
 
 fn of_code(items: Str) -> List<Submission> {
@@ -396,15 +395,15 @@ test "a restored planner doesn't know a pool that was proposed after the save" {
 
 test "a save that's cut short, added to or changed in any byte is refused" {
   saved = planner_in_a_split().save()
-  expect Planner.restore(saved + [0]) fails :unreadable_save
-  expect Planner.restore(saved + saved) fails :unreadable_save
-  expect Planner.restore("hello") fails :unreadable_save
+  expect Planner.restore(saved + [0]) fails :unreadable_save(_)
+  expect Planner.restore(saved + saved) fails :unreadable_save(_)
+  expect Planner.restore("hello") fails :unreadable_save(5)
   for at in 0..saved.size {
-    expect Planner.restore(saved[..at]) fails :unreadable_save
+    expect Planner.restore(saved[..at]) fails :unreadable_save(_)
     var changed = copy saved
     for step in 1..=255 {
       changed[at] = saved[at] +% u8(step)
-      expect Planner.restore(changed) fails :unreadable_save
+      expect Planner.restore(changed) fails :unreadable_save(_)
     }
   }
 

@@ -94,7 +94,7 @@ test "a forgery that breaks a rule is refused, though its checksum is right" {
   var forged = busy_save()
   _ = Planner.restore(forged.write())
   forged.forge(each(Forgery.all))
-  expect Planner.restore(forged.write()) fails :unreadable_save
+  expect Planner.restore(forged.write()) fails :unreadable_save(_)
 }
 
 // Checks the rules of a planner whose past is unknown, and then finishes its work.
@@ -130,7 +130,7 @@ test "contents with any one byte forged are refused, or keep the rules" {
     for byte in 0..256 {
       changed[at] = u8(byte)
       forged = envelope.wrap(changed)
-      planner = Planner.restore(forged) catch :unreadable_save { continue }
+      planner = Planner.restore(forged) catch :unreadable_save(_) { continue }
       check_rules(planner, Save.read(forged)?.record.limit else panic("it was restored"))
     }
   }
@@ -144,7 +144,7 @@ test "a forgery that names one large pool again and again is refused at once" {
   forged.record.tests[0].items = names
   forged.record.tests[1].items = names
   forged.record.verdicts = names.map(item => Verdict { item, finding: :bad, tests: [0, 1] })
-  expect Planner.restore(forged.write()) fails :unreadable_save
+  expect Planner.restore(forged.write()) fails :unreadable_save(_)
 }
 
 test "a size that's larger than the contents is refused before any memory is taken for it" {
@@ -153,6 +153,6 @@ test "a size that's larger than the contents is refused before any memory is tak
   contents = bytes.encode(busy_save())
   for at in 0..contents.size {
     forged = envelope.wrap(concat([contents[..at], huge, contents[at + 1..]]))
-    expect Planner.restore(forged) fails :unreadable_save
+    expect Planner.restore(forged) fails :unreadable_save(_)
   }
 }
