@@ -6,7 +6,7 @@ import pooling { Planner, Pool }
 data WrongVerdicts { title: Text }
 
 // `testers` is how many pools are out at once. They're reported in a random order, and half of
-// them with their items shuffled.
+// them with their items shuffled. The planner is restarted halfway through, and again at the end.
 fn check(
   title: Str,
   items: Int,
@@ -25,21 +25,35 @@ fn check(
     if rng.chance(top_rate / F64(1 + class % 10).powi(2)) { bad.add("item {at}") }
   }
 
-  var running = List<Pool>(), tests = 0, right_verdicts = 0
+  var running = List<Pool>(), tests = 0, right_verdicts = 0, has_restarted = false
   loop {
     while running.size < testers { running.push(planner.next_pool() else break) }
     if running.is_empty() { break }
+
+    if not has_restarted and right_verdicts >= items / 2 {
+      restart(title, edit planner)
+      has_restarted = true
+    }
 
     var pool = running.swap_remove(rng.below(running.size))
     if tests % 2 == 0 { rng.shuffle(edit pool.items) }
     has_bad_item = pool.items.any(item => bad.has(item))
     verdicts = planner.report(pool, if has_bad_item { :failed } else { :passed })
+    if planner.verdicts_after(right_verdicts) != verdicts { fail WrongVerdicts { title } }
     right_verdicts += verdicts.count(verdict => (verdict.finding == :bad) == bad.has(verdict.item))
     tests += 1
   }
 
+  restart(title, edit planner)
   if right_verdicts != items or planner.undecided_count() != 0 { fail WrongVerdicts { title } }
   Console.print("{title}: {tests} tests of {items} items in {Clock.monotonic() - started}")
+}
+
+fn restart(title: Str, edit planner: Planner) {
+  started = Clock.monotonic()
+  saved = planner.save()
+  planner = Planner.restore(saved)
+  Console.print("{title}: saved and restored {saved.size} bytes in {Clock.monotonic() - started}")
 }
 
 fn main() {

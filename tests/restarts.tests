@@ -1,7 +1,8 @@
 // Checks that a restart makes no difference to anything that a planner answers.
+import codec
 import random
 
-import pooling { Outcome, Planner, Tally }
+import pooling { Outcome, Planner, Pool, Submission, Tally, Test, Verdict }
 
 // Two planners that get the same calls. Only the second is ever saved and restored.
 type Twins { steady: Planner, restarted: Planner, submitted: Int = 0 }
@@ -98,4 +99,30 @@ test "so it does through a long day with eight testers and many restarts" (seed:
   }
 
   twins.finish_everything()
+}
+
+// The first version that could save wrote this. Never write it again, since users have saves like
+// it.
+const format_1: [u8] = embed "format_1.hex"
+
+test "a save in the first format is still read" {
+  saved = codec.from_hex(format_1.utf8_lossy().replace("\n", "")) else panic("it's in hex")
+  var planner = Planner.restore(saved)
+  expect planner.verdicts_after(0) == [
+    Verdict { item: "a", finding: :good, tests: [1] },
+    Verdict { item: "b", finding: :bad, tests: [0, 1] },
+  ]
+
+  expect planner.undecided_items()
+    == "c d e f g h i".words().map(item => Submission { item, class: "code" })
+  expect planner.tallies() == Map<Text, Tally>.of_pairs([("code", Tally { good: 301, bad: 3 })])
+  expect planner.reported(5) == Test { items: ["g", "h"], outcome: :failed }
+
+  half = Pool { number: 3, items: ["c"] }
+  expect planner.unreported_pools() == [half, Pool { number: 4, items: ["e", "f"] }]
+  expect planner.report(half, :passed).last() == Verdict { item: "d", finding: :bad, tests: [2, 3] }
+
+  for item in ["j", "k"] { planner.submit(item, "code") }
+  expect planner.next_pool() == Pool { number: 6, items: ["g"] }
+  expect planner.next_pool() == Pool { number: 7, items: ["i", "j"] }
 }

@@ -1,8 +1,10 @@
 import random
 import unittest
 from concurrent.futures import ThreadPoolExecutor
+from pathlib import Path
 
-from stet_pooling import Finding, InvalidArgument, Outcome, Planner, Pool, Refusal, Tally, Verdict
+from stet_pooling import Finding, InvalidArgument, Outcome, Planner, Pool, Refusal
+from stet_pooling import Submission, Tally, Verdict
 
 
 def run_tests(planner, bad):
@@ -50,6 +52,45 @@ class PlannerTest(unittest.TestCase):
         verdicts = planner.report(Pool(0, ["billing", "login", "search"]), Outcome.passed)
         self.assertEqual([verdict.item for verdict in verdicts], pool.items)
         self.assertRaises(Refusal.already_reported, planner.report, pool, Outcome.passed)
+
+    def test_a_planner_carries_on_from_a_save(self):
+        names = ["", "a\nb", "a\0b", '"', "\u00e9", "e\u0301"]
+        original = Planner(2**63 - 1)
+        for name in names:
+            original.submit(name, name)
+        original.set_tally("unused", Tally(good=2**63 - 1))
+        pool = original.next_pool()
+
+        planner = Planner.restore(original.save())
+        self.assertEqual(planner.undecided_items(), [Submission(name, name) for name in names])
+        self.assertEqual(planner.tallies(), {"unused": Tally(good=2**63 - 1)})
+        verdicts = planner.report(pool, Outcome.passed)
+        self.assertEqual(planner.verdicts_after(4), verdicts[4:])
+        self.assertRaises(InvalidArgument, planner.verdicts_after, -1)
+        self.assertEqual(original.unreported_pools(), [pool])
+
+    def test_a_save_from_another_process_is_read_unless_it_is_damaged(self):
+        saved = bytes.fromhex((Path(__file__).parents[2] / "tests/format_1.hex").read_text())
+        planner = Planner.restore(saved)
+        self.assertEqual(planner.verdicts_after(1), [Verdict("b", Finding.bad, [0, 1])])
+        for damaged in [b"", b"hello", saved[:-1], saved + b"\0"]:
+            self.assertRaises(Refusal.unreadable_save, Planner.restore, damaged)
+
+    def test_a_planner_can_be_saved_while_other_threads_use_it(self):
+        items = [str(n) for n in range(5000)]
+        planner = Planner(16)
+        for item in items:
+            planner.submit(item, "code")
+
+        with ThreadPoolExecutor(4) as threads:
+            testers = [threads.submit(run_tests, planner, set(items[::20])) for _ in range(4)]
+            saves = [planner.save() for _ in range(20)]
+        self.assertEqual(sum(len(tester.result()) for tester in testers), len(items))
+        for restored in map(Planner.restore, saves):
+            verdicts = restored.verdicts_after(0)
+            self.assertEqual(verdicts, planner.verdicts_after(0)[: len(verdicts)])
+            listed = verdicts + restored.undecided_items()
+            self.assertEqual(sorted(each.item for each in listed), sorted(items))
 
     def test_threads_can_share_a_planner(self):
         items = [str(n) for n in range(20_000)]
