@@ -25,9 +25,17 @@ pub fn Ledger.record(self) -> Record {
 
 // Returns none unless these make a ledger that keeps all of its rules.
 pub fn Ledger.restore(take record: Record, undecided: [Text]) -> Ledger? {
+  claim if result is some(restored) {
+    identical(restored.record(), old record)
+      and are_distinct(undecided)
+      and undecided.size <= restored.statuses.size
+      and every item: Text { restored.is_undecided(item) == undecided.has(item) }
+  }
+
   if not record.has_valid_pools() { return none }
   statuses = try record.statuses(undecided)
-  if not record.has_valid_evidence(statuses) { return none }
+  passes = try record.passes(statuses)
+  if not record.has_valid_evidence(passes) { return none }
 
   Record { limit, confirms, verdicts, tests, groups, proposed } = take record
   waiting = statuses.count((_, status) => status is :waiting)
@@ -37,6 +45,8 @@ pub fn Ledger.restore(take record: Record, undecided: [Text]) -> Ledger? {
 
 // Whether each number in use stands for one test or one group, whose sizes are allowed.
 fn Record.has_valid_pools(self) -> Bool {
+  claim result == @pools_are_valid()
+
   numbered = @groups.size + @tests.size
   for number in 0..numbered {
     if not @groups.has(number) and not @tests.has(number) { return false }
@@ -61,36 +71,113 @@ fn Record.has_valid_pools(self) -> Bool {
 // Works out where each item stands. It returns none if an item is in two places, or is in a group
 // without being undecided.
 fn Record.statuses(self, undecided: [Text]) -> Map<Text, Status>? {
+  claim if result is some(statuses) { @is_placed_by(statuses, undecided) }
+
   var statuses = Map<Text, Status>()
-  for item in undecided {
+  for at, item in undecided {
+    invariant statuses.size == at and are_distinct(undecided[..at])
+    invariant every name: Text {
+      statuses.get(name) == if undecided[..at].has(name) { some(Status.waiting) } else { none }
+    }
+
     if statuses.put(item, :waiting) is not none { return none }
   }
 
   for number, group in @groups {
-    for item in group.members {
-      if statuses.put(item, :held(number)) is not some(:waiting) { return none }
+    invariant statuses.size == undecided.size
+    invariant every item: Text { statuses.has(item) == undecided.has(item) }
+    invariant every item, status in statuses {
+      status is :waiting
+        or (status is :held(holder)
+          and not _rest.has(holder)
+          and @groups.get(holder) is some(found)
+          and found.members.has(item))
     }
+
+    invariant every done, found in @groups {
+      _rest.has(done) or holds(statuses, done, found.members)
+    }
+
+    if not hold_all(edit statuses, group.members, number) { return none }
   }
 
+  spec undecided_statuses = statuses
   for at, verdict in @verdicts {
+    invariant statuses.size == undecided.size + at
+    invariant every item in undecided { statuses.get(item) == undecided_statuses.get(item) }
+    invariant every done in 0..at { statuses.get(@verdicts[done].item) == Status.decided(done) }
+    invariant every item, status in statuses {
+      undecided.has(item)
+        or (status is :decided(done) and 0 <= done < at and @verdicts[done].item == item)
+    }
+
     if statuses.put(verdict.item, :decided(at)) is not none { return none }
   }
 
   statuses
 }
 
-// Whether the tests show every verdict and every group of suspects.
-fn Record.has_valid_evidence(self, statuses: Map<Text, Status>) -> Bool {
-  // This gives the pool in which each item passed, which has to be the one that its verdict names.
+// Returns false unless each of these items was waiting, and is named once.
+fn hold_all(edit statuses: Map<Text, Status>, items: [Text], number: Int) -> Bool {
+  claim result
+    == (are_distinct(items) and every item in items { (old statuses).get(item) is some(:waiting) })
+  claim if result {
+    only_sets(old statuses, statuses, items, :held(number)) and statuses.size == old statuses.size
+  }
+
+  for at, item in items {
+    invariant only_sets(old statuses, statuses, items[..at], :held(number))
+    invariant statuses.size == old statuses.size and are_distinct(items[..at])
+    invariant every done in items[..at] { (old statuses).get(done) is some(:waiting) }
+
+    if statuses.put(item, :held(number)) is not some(:waiting) { return false }
+  }
+
+  true
+}
+
+// Gives the pool in which each item passed. It returns none unless each has its verdict from that
+// pool.
+fn Record.passes(self, statuses: Map<Text, Status>) -> Map<Text, Int>? {
+  claim (result is not none) == @honors_passes(statuses)
+  claim if result is some(passes) { lists_passes(@tests, passes) }
+
   var passes = Map<Text, Int>()
   for number, found in @tests {
+    invariant every item, passed in passes {
+      clears(@tests, passed, item) and @is_cleared_by(statuses, item, passed)
+    }
+
+    invariant every done, earlier in @tests {
+      _rest.has(done)
+        or earlier.outcome == :failed
+        or every item in earlier.items { passes.get(item) == done }
+    }
+
     if found.outcome == :failed { continue }
-    for item in found.items {
-      some(:decided(at)) = statuses.get(item) else return false
-      if @verdicts[at].finding == :bad or @verdicts[at].tests != [number] { return false }
+    spec before = passes
+    for at, item in found.items {
+      invariant every name, passed in passes {
+        clears(@tests, passed, name) and @is_cleared_by(statuses, name, passed)
+      }
+
+      invariant every name, passed in before { passes.get(name) == passed }
+      invariant every name in found.items[..at] { passes.get(name) == number }
+
+      some(:decided(place)) = statuses.get(item) else return none
+      verdict = try @verdicts.get(place)
+      if verdict.finding == :bad or verdict.tests != [number] { return none }
       passes[item] = number
     }
   }
+
+  passes
+}
+
+// Whether the tests show every verdict and every group of suspects.
+fn Record.has_valid_evidence(self, passes: Map<Text, Int>) -> Bool {
+  proved require lists_passes(@tests, passes)
+  claim if result { @evidence_is_valid() }
 
   // No suspect has passed, and none is in two places, so a failed pool can only be good evidence
   // once. That keeps the time linear, however often a forgery names a large pool.
@@ -98,7 +185,7 @@ fn Record.has_valid_evidence(self, statuses: Map<Text, Status>) -> Bool {
     group.pool_size == group.members.size or @leaves(passes, group.evidence, group.members)
   })
     and @verdicts.all(verdict => match verdict.finding {
-      :good => passes.has(verdict.item)
+      :good => verdict.tests is [number] and passes.get(verdict.item) == number
       :bad => @leaves(passes, verdict.tests, [verdict.item])
         and (not @confirms or (verdict.tests is [number] and @tests[number].items.size == 1))
     })
@@ -106,6 +193,13 @@ fn Record.has_valid_evidence(self, statuses: Map<Text, Status>) -> Bool {
 
 // Whether the first of these pools failed, and the others passed and left just these suspects.
 fn Record.leaves(self, passes: Map<Text, Int>, evidence: [Int], suspects: [Text]) -> Bool {
+  proved require lists_passes(@tests, passes)
+  claim if result { incriminates(@tests, evidence, suspects) }
+  claim if incriminates(@tests, evidence, suspects)
+      and (every item in suspects { not passes.has(item) }) {
+    result
+  }
+
   first = evidence.first() else return false
   failure = @tests.get(first) else return false
   named = Set.of(evidence)
@@ -113,4 +207,75 @@ fn Record.leaves(self, passes: Map<Text, Int>, evidence: [Int], suspects: [Text]
   failure.outcome == :failed
     and evidence[1..].all(number => @tests.get(number)?.outcome == Outcome.passed)
     and Set.of(left) == Set.of(suspects)
+}
+
+// The claims above are written in these terms.
+
+spec fn Record.pools_are_valid(self) -> Bool {
+  numbered = @groups.size + @tests.size
+  @proposed <= numbered
+    and (every number in 0..numbered { @groups.has(number) or @tests.has(number) })
+    and (every number, found in @tests {
+      0 <= number < @proposed and not @groups.has(number) and 1 <= found.items.size <= @limit
+    })
+    and every number, group in @groups {
+      0 <= number < numbered
+        and group.pool_size <= group.members.size <= @limit
+        and if number < @proposed {
+          group.pool_size >= 1
+        } else {
+          group.pool_size == 0 and group.members.size >= if @confirms { 1 } else { 2 }
+        }
+    }
+}
+
+// Whether these are the statuses of exactly the undecided items and those that have verdicts.
+spec fn Record.is_placed_by(self, statuses: Map<Text, Status>, undecided: [Text]) -> Bool {
+  are_distinct(undecided)
+    and undecided.size <= statuses.size
+    and (every item in undecided { statuses.get(item) is some(:waiting | :held(_)) })
+    and (every number, group in @groups { holds(statuses, number, group.members) })
+    and (every at, verdict in @verdicts { statuses.get(verdict.item) == Status.decided(at) })
+    and every item, status in statuses {
+      match status {
+        :waiting => undecided.has(item)
+        :held(number) =>
+          undecided.has(item) and @groups.get(number) is some(group) and group.members.has(item)
+        :decided(at) => 0 <= at < @verdicts.size and @verdicts[at].item == item
+      }
+    }
+}
+
+spec fn holds(statuses: Map<Text, Status>, number: Int, members: [Text]) -> Bool {
+  are_distinct(members) and every item in members { statuses.get(item) == Status.held(number) }
+}
+
+spec fn Record.evidence_is_valid(self) -> Bool {
+  (every _, group in @groups {
+    group.pool_size == group.members.size or incriminates(@tests, group.evidence, group.members)
+  })
+    and every verdict in @verdicts {
+      supports(@tests, verdict) and (not @confirms or is_confirmed(@tests, verdict))
+    }
+}
+
+// Whether each item of a passing pool has its good verdict from that pool.
+spec fn Record.honors_passes(self, statuses: Map<Text, Status>) -> Bool {
+  every number, found in @tests {
+    found.outcome == :failed or every item in found.items { @is_cleared_by(statuses, item, number) }
+  }
+}
+
+spec fn Record.is_cleared_by(self, statuses: Map<Text, Status>, item: Text, number: Int) -> Bool {
+  statuses.get(item) is some(:decided(at))
+    and @verdicts.get(at) is some(verdict)
+    and verdict.finding == :good
+    and verdict.tests == [number]
+}
+
+// Whether this gives the pool in which each item passed, and has no other items.
+spec fn lists_passes(tests: Map<Int, Test>, passes: Map<Text, Int>) -> Bool {
+  every item: Text {
+    every number: Int { clears(tests, number, item) == (passes.get(item) == number) }
+  }
 }

@@ -343,6 +343,15 @@ export fn Planner.restore(saved: [u8]) -> Planner fails Refusal {
   var planned = Backlog.new()
   for class, tally in tallies { planned.set_tally(class, tally) }
   for arrival, submission in undecided {
+    invariant every item, ticket in planned.tickets {
+      0 <= ticket.arrival < arrival and undecided[ticket.arrival].item == item
+    }
+
+    invariant every done in 0..arrival { planned.tickets.has(undecided[done].item) }
+    invariant every item: Text {
+      planned.is_queued(item) == (planned.tickets.has(item) and restored.is_waiting(item))
+    }
+
     planned.admit(Ticket { item: submission.item, class: submission.class, arrival })
     if restored.statuses.get(submission.item) is some(:waiting) { planned.enqueue(submission.item) }
   }
