@@ -9,7 +9,7 @@ import ./rates { Rates, Tally }
 pub data Submission { item: Text, class: Text }
 
 pub type Backlog {
-  pub readonly rates: Rates = Rates.new(),
+  pub readonly rates: Rates,
   // Each item has a ticket here, whether or not it's in the queue.
   pub readonly tickets: Map<Text, Ticket> = Map(),
   pub readonly queue: Queue = Queue.new(),
@@ -28,7 +28,9 @@ pub type Backlog {
     if @queue.risk_of(class) is some(class_risk) { identical(class_risk, @rates.of(class)) }
   }
 
-pub fn Backlog.new() -> Backlog { Backlog {} }
+pub fn Backlog.new(take tallies: Map<Text, Tally> = Map()) -> Backlog {
+  Backlog { rates: Rates.new(tallies) }
+}
 
 pub fn Backlog.rate_of(self, item: Str) -> F64 {
   proved require @tickets.has(item)
@@ -38,6 +40,8 @@ pub fn Backlog.rate_of(self, item: Str) -> F64 {
 
 // Returns every item, in the order of arrival.
 pub fn Backlog.submissions(self) -> List<Submission> {
+  claim @is_listed_by(result)
+
   var tickets = @tickets.values()
   tickets.sort_by(ticket => ticket.arrival)
   tickets.map(ticket => Submission { item: ticket.item, class: ticket.class })
@@ -87,3 +91,16 @@ pub fn Backlog.set_tally(edit self, class: Str, tally: Tally) {
 }
 
 pub spec fn Backlog.is_queued(self, item: Text) -> Bool { @queue.tickets.has(item) }
+
+// Whether these are all of the items, once each, with their classes and in the order of arrival.
+pub spec fn Backlog.is_listed_by(self, listed: [Submission]) -> Bool {
+  (every found in listed { @tickets.get(found.item)?.class == found.class })
+    and (every item, _ in @tickets {
+      any found in listed { found.item == item }
+    })
+    and every i in 0..listed.size {
+      every j in 0..i { @arrival(listed[j].item) < @arrival(listed[i].item) }
+    }
+}
+
+pub spec fn Backlog.arrival(self, item: Text) -> Int { @tickets.get(item)?.arrival else -1 }

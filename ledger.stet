@@ -203,6 +203,7 @@ pub fn Ledger.report(edit self, tested: Pool, outcome: Outcome) -> Progress fail
   claim if succeeds { decides_lone_item(tested, outcome, result.verdicts) }
   claim if succeeds { narrows(old self, self, tested.number, result.verdicts) }
   claim @statuses.size == old @statuses.size
+  claim if (old self).honors_passes() { @honors_passes() }
 
   // Exactly the other half of a failed pool goes back to wait.
   claim if succeeds {
@@ -401,6 +402,15 @@ pub spec fn Ledger.are_waiting(self, items: [Text]) -> Bool {
 
 pub spec fn Ledger.is_undecided(self, item: Text) -> Bool {
   @statuses.has(item) and @verdict(item) is none
+}
+
+// Whether each item of a passing pool has its good verdict from that pool.
+pub spec fn Ledger.honors_passes(self) -> Bool {
+  every number, found in @tests {
+    found.outcome == :failed or every item in found.items {
+      @verdict(item) is some(verdict) and verdict.finding == :good and verdict.tests == [number]
+    }
+  }
 }
 
 // The suspects that were left out of this unreported pool.

@@ -32,9 +32,18 @@ pub fn Ledger.restore(take record: Record, undecided: [Text]) -> Ledger? {
       and every item: Text { restored.is_undecided(item) == undecided.has(item) }
   }
 
+  claim every expected: Map<Text, Status> {
+    if (old record).is_valid(expected, undecided) {
+      result is some(restored) and restored.statuses == expected
+    }
+  }
+
+  claim if result is some(restored) { restored.honors_passes() }
+
   if not record.has_valid_pools() { return none }
   statuses = try record.statuses(undecided)
   passes = try record.passes(statuses)
+  prove record.no_suspect_is_in(passes)
   if not record.has_valid_evidence(passes) { return none }
 
   Record { limit, confirms, verdicts, tests, groups, proposed } = take record
@@ -71,7 +80,13 @@ fn Record.has_valid_pools(self) -> Bool {
 // Works out where each item stands. It returns none if an item is in two places, or is in a group
 // without being undecided.
 fn Record.statuses(self, undecided: [Text]) -> Map<Text, Status>? {
-  claim if result is some(statuses) { @is_placed_by(statuses, undecided) }
+  claim if result is some(statuses) {
+    @is_placed_by(statuses, undecided) and undecided.size <= statuses.size
+  }
+
+  claim every expected: Map<Text, Status> {
+    if @is_placed_by(expected, undecided) { result is some(statuses) and statuses == expected }
+  }
 
   var statuses = Map<Text, Status>()
   for at, item in undecided {
@@ -178,6 +193,7 @@ fn Record.passes(self, statuses: Map<Text, Status>) -> Map<Text, Int>? {
 fn Record.has_valid_evidence(self, passes: Map<Text, Int>) -> Bool {
   proved require lists_passes(@tests, passes)
   claim if result { @evidence_is_valid() }
+  claim if @evidence_is_valid() and @no_suspect_is_in(passes) { result }
 
   // No suspect has passed, and none is in two places, so a failed pool can only be good evidence
   // once. That keeps the time linear, however often a forgery names a large pool.
@@ -211,6 +227,19 @@ fn Record.leaves(self, passes: Map<Text, Int>, evidence: [Int], suspects: [Text]
 
 // The claims above are written in these terms.
 
+pub spec fn Record.is_valid(self, statuses: Map<Text, Status>, undecided: [Text]) -> Bool {
+  @pools_are_valid()
+    and @is_placed_by(statuses, undecided)
+    and @honors_passes(statuses)
+    and @evidence_is_valid()
+}
+
+spec fn Record.no_suspect_is_in(self, passes: Map<Text, Int>) -> Bool {
+  (every _, group in @groups {
+    every item in group.members { not passes.has(item) }
+  }) and every verdict in @verdicts { verdict.finding == :good or not passes.has(verdict.item) }
+}
+
 spec fn Record.pools_are_valid(self) -> Bool {
   numbered = @groups.size + @tests.size
   @proposed <= numbered
@@ -232,7 +261,6 @@ spec fn Record.pools_are_valid(self) -> Bool {
 // Whether these are the statuses of exactly the undecided items and those that have verdicts.
 spec fn Record.is_placed_by(self, statuses: Map<Text, Status>, undecided: [Text]) -> Bool {
   are_distinct(undecided)
-    and undecided.size <= statuses.size
     and (every item in undecided { statuses.get(item) is some(:waiting | :held(_)) })
     and (every number, group in @groups { holds(statuses, number, group.members) })
     and (every at, verdict in @verdicts { statuses.get(verdict.item) == Status.decided(at) })
@@ -277,5 +305,43 @@ spec fn Record.is_cleared_by(self, statuses: Map<Text, Status>, item: Text, numb
 spec fn lists_passes(tests: Map<Int, Test>, passes: Map<Text, Int>) -> Bool {
   every item: Text {
     every number: Int { clears(tests, number, item) == (passes.get(item) == number) }
+  }
+}
+
+// The record of a real ledger is valid, so `restore` never refuses one.
+pub proof fn Ledger.has_valid_record(self, record: Record, undecided: [Text]) {
+  require record == @record() and @honors_passes() and are_distinct(undecided)
+  require every item: Text { @is_undecided(item) == undecided.has(item) }
+  claim record.is_valid(@statuses, undecided)
+
+  prove record.pools_are_valid()
+  prove record.is_placed_by(@statuses, undecided)
+  prove record.honors_passes(@statuses)
+  prove every _, group in record.groups {
+    group.pool_size == group.members.size
+      or incriminates(record.tests, group.evidence, group.members)
+  } by {
+    equal_tests_agree(@tests, record.tests, group.evidence, group.members)
+  }
+
+  prove every verdict in record.verdicts { supports(record.tests, verdict) } by {
+    equal_tests_agree(@tests, record.tests, verdict.tests, [verdict.item])
+  }
+
+  prove record.evidence_is_valid()
+}
+
+proof fn equal_tests_agree(
+  a: Map<Int, Test>,
+  b: Map<Int, Test>,
+  evidence: [Int],
+  suspects: [Text],
+) {
+  require a == b
+  claim if incriminates(a, evidence, suspects) { incriminates(b, evidence, suspects) }
+
+  prove every number: Int { a.get(number) == b.get(number) }
+  prove every number: Int {
+    every item: Text { clears(a, number, item) == clears(b, number, item) }
   }
 }

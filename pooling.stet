@@ -12,6 +12,7 @@ must only panic explicitly
 must terminate
 
 import ./backlog { Backlog }
+import ./envelope
 import ./ledger { Ledger }
 import ./queue { Ticket }
 import ./rates
@@ -34,6 +35,9 @@ pub type Planner { ledger: Ledger, backlog: Backlog = Backlog.new() }
   claim every item: Text { @backlog.tickets.has(item) == @ledger.is_undecided(item) }
   claim every item: Text { @backlog.is_queued(item) == @ledger.is_waiting(item) }
   claim every _, ticket in @backlog.tickets { ticket.arrival < @ledger.statuses.size }
+
+  // A pass clears every item in its pool.
+  claim @ledger.honors_passes()
 
   // No item is ever dropped, and no verdict or reported test is ever changed.
   claim every pub method {
@@ -325,8 +329,10 @@ export fn Planner.set_tally(edit self, class: Str, tally: Tally) {
 // Returns all that the planner knows, as bytes for you to store and give to `restore`.
 export fn Planner.save(self) -> List<u8> {
   claim never panics
+  claim envelope.is_envelope(result)
+  claim Save.read(result) is some(contents) and @is_described_by(contents)
 
-  Save { record: @ledger.record(), undecided: @undecided_items(), tallies: @tallies() }.write()
+  Save { record: @ledger.record(), undecided: @backlog.submissions(), tallies: @tallies() }.write()
 }
 
 // Makes a planner that carries on from where one was saved. It refuses bytes that are damaged or
@@ -334,17 +340,41 @@ export fn Planner.save(self) -> List<u8> {
 export fn Planner.restore(saved: [u8]) -> Planner fails Refusal {
   claim never panics
   claim if fails { fails :unreadable_save(size) and size == saved.size }
+  claim envelope.is_envelope(saved) or fails
+  claim every original: Planner {
+    if Save.read(saved) is some(found) and original.is_described_by(found) {
+      succeeds and result.knows_the_same_as(original)
+    }
+  }
 
   refusal = Refusal.unreadable_save(saved.size)
   contents = Save.read(saved) else fail refusal
-  Save { record, undecided, tallies } = take contents
-  restored = Ledger.restore(record, undecided.map(each => each.item)) else fail refusal
+  planner_from(contents) else fail refusal
+}
 
-  var planned = Backlog.new()
-  for class, tally in tallies { planned.set_tally(class, tally) }
+fn planner_from(take contents: Save) -> Planner? {
+  claim never panics
+  claim every original: Planner {
+    if original.is_described_by(old contents) {
+      result is some(planner) and planner.knows_the_same_as(original)
+    }
+  }
+
+  Save { record, undecided, tallies } = take contents
+  names = undecided.map(each => each.item)
+  prove every original: Planner {
+    if original.is_described_by(old contents) { record.is_valid(original.ledger.statuses, names) }
+  } by {
+    if original.is_described_by(old contents) { original.ledger.has_valid_record(record, names) }
+  }
+
+  restored = try Ledger.restore(record, names)
+
+  var planned = Backlog.new(tallies)
   for arrival, submission in undecided {
     invariant every item, ticket in planned.tickets {
-      0 <= ticket.arrival < arrival and undecided[ticket.arrival].item == item
+      0 <= ticket.arrival < arrival
+        and undecided[ticket.arrival] == Submission { item, class: ticket.class }
     }
 
     invariant every done in 0..arrival { planned.tickets.has(undecided[done].item) }
@@ -366,7 +396,7 @@ pub spec fn Planner.confirms(self) -> Bool { @ledger.confirms }
 pub spec fn Planner.has(self, item: Text) -> Bool { @ledger.statuses.has(item) }
 pub spec fn Planner.all_verdicts(self) -> [Verdict] { @ledger.verdicts }
 spec fn Planner.ticket(self, item: Text) -> Ticket? { @backlog.tickets.get(item) }
-spec fn Planner.arrival(self, item: Text) -> Int { @ticket(item)?.arrival else -1 }
+spec fn Planner.arrival(self, item: Text) -> Int { @backlog.arrival(item) }
 pub spec fn Planner.is_waiting(self, item: Text) -> Bool { @ledger.is_waiting(item) }
 pub spec fn Planner.unreported(self, number: Int) -> Pool? { @ledger.unreported_pool(number) }
 pub spec fn Planner.unsplit_count(self) -> Int { @ledger.unsplit_count() }
@@ -374,4 +404,24 @@ pub spec fn Planner.unsplit_count(self) -> Int { @ledger.unsplit_count() }
 pub spec fn Planner.largest_next_pool(self) -> Int {
   suspects = @ledger.next_suspects() else return @limit()
   if @confirms() and suspects.size == 1 { 1 } else { suspects.size - 1 }
+}
+
+spec fn Planner.is_described_by(self, contents: Save) -> Bool {
+  contents.record == @ledger.record()
+    and contents.tallies.entry_list() == @tallies().entry_list()
+    and @backlog.is_listed_by(contents.undecided)
+}
+
+// Whether two planners have the same ledger and tallies, and the same undecided items, of the same
+// classes and in the same order. Only the arrivals' numbers and the queue's layout may differ.
+pub spec fn Planner.knows_the_same_as(self, other: Planner) -> Bool {
+  @ledger.record() == other.ledger.record()
+    and @ledger.statuses == other.ledger.statuses
+    and @tallies().entry_list() == other.tallies().entry_list()
+    and (every item: Text { @ticket(item)?.class == other.ticket(item)?.class })
+    and every one, _ in @backlog.tickets {
+      every two, _ in @backlog.tickets {
+        (@arrival(one) < @arrival(two)) == (other.arrival(one) < other.arrival(two))
+      }
+    }
 }

@@ -1,5 +1,6 @@
 // Laws about the package as a whole, in terms of what its users can see. This file is only here for
 // its proofs, and users can't import it.
+import ./envelope
 import ./pooling { Planner, PoolLimit }
 
 // Whether a pool has been reported, and failed exactly if it held one of these bad items.
@@ -14,7 +15,7 @@ spec fn is_truthful(planner: Planner, bad: Set<Text>) -> Bool {
   }
 }
 
-// These five laws hold for any planner, whatever calls were made on it and in whatever order.
+// These six laws hold for any planner, whatever calls were made on it and in whatever order.
 
 // A verdict only rests on the tests that it names, even if all the others lied.
 pub proof fn the_named_tests_are_enough(planner: Planner, bad: Set<Text>, item: Text) {
@@ -62,6 +63,36 @@ pub proof fn no_item_is_in_two_pools_at_once(planner: Planner, one: Int, other: 
   claim if planner.unreported(one) is some(first) and planner.unreported(other) is some(second) {
     one == other or every item in first.items { not second.items.has(item) }
   }
+}
+
+// Each submitted item is named once, either by a verdict or as undecided, and nothing else is.
+pub proof fn the_two_lists_name_each_item_once(planner: Planner, item: Text) {
+  spec verdicts = planner.verdicts_after(0)
+  spec undecided = planner.undecided_items()
+  spec is_judged = any verdict in verdicts { verdict.item == item }
+  spec is_undecided = any found in undecided { found.item == item }
+  claim planner.has(item) == (is_judged or is_undecided) and not (is_judged and is_undecided)
+  claim every i in 0..verdicts.size {
+    every j in 0..i { verdicts[i].item != verdicts[j].item }
+  }
+
+  claim every i in 0..undecided.size {
+    every j in 0..i { undecided[i].item != undecided[j].item }
+  }
+}
+
+// Any planner's save can be restored, and nothing that the planner knew is lost or changed.
+pub fn restart(planner: Planner) -> Planner {
+  claim succeeds and result.knows_the_same_as(planner)
+
+  Planner.restore(planner.save())
+}
+
+pub fn a_damaged_save_is_refused(planner: Planner, damaged: [u8]) -> Planner {
+  claim if envelope.is_damaged(damaged, planner.save()) { fails :unreadable_save(_) }
+
+  proof envelope.damage_shows(damaged, planner.save())
+  Planner.restore(damaged)
 }
 
 // Someone who submits items, and truthfully tests each pool in turn, ends with the right verdict

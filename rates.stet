@@ -25,7 +25,7 @@ pub fn Tally.rate(self) -> F64 {
 
 pub type Rates { pub readonly tallies: Map<Text, Tally> = Map() }
 
-pub fn Rates.new() -> Rates { Rates {} }
+pub fn Rates.new(take tallies: Map<Text, Tally> = Map()) -> Rates { Rates { tallies } }
 
 pub fn Rates.of(self, class: Str) -> F64 { (@tallies.get(class) else Tally {}).rate() }
 

@@ -18,6 +18,13 @@ pub data Save is Bytes {
   tallies: Map<Text, Tally>,
 }
 
-pub fn Save.write(self) -> List<u8> { envelope.wrap(bytes.encode(self)) }
+pub fn Save.write(self) -> List<u8> {
+  claim envelope.is_envelope(result)
+  claim Save.read(result) is some(found)
+    and found == self
+    and found.tallies.entry_list() == @tallies.entry_list()
+
+  envelope.wrap(bytes.encode(self))
+}
 
 pub fn Save.read(saved: [u8]) -> Save? { bytes.try_decode<Save>(try envelope.unwrap(saved)) }
