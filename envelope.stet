@@ -82,10 +82,5 @@ proof fn a_changed_byte_shows(whole: [u8], at: Int, byte: u8) {
   claim byte == whole[at] or not is_envelope(whole.with_item_at(at, byte))
 
   end = whole.size - 4
-  if at < end {
-    prove whole.with_item_at(at, byte)[..end] == whole[..end].with_item_at(at, byte)
-    crc.crc32_shows_change(0, whole[..end], at, byte)
-  } else {
-    prove whole.with_item_at(at, byte)[..end] == whole[..end]
-  }
+  if at < end { crc.crc32_shows_change(0, whole[..end], at, byte) }
 }

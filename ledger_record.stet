@@ -142,8 +142,6 @@ fn hold_all(edit statuses: Map<Text, Status>, items: [Text], number: Int) -> Boo
 
   for at, item in items {
     invariant only_sets(old statuses, statuses, items[..at], :held(number))
-    invariant statuses.size == old statuses.size and are_distinct(items[..at])
-    invariant every done in items[..at] { (old statuses).get(done) is some(:waiting) }
 
     if statuses.put(item, :held(number)) is not some(:waiting) { return false }
   }
@@ -339,9 +337,4 @@ proof fn equal_tests_agree(
 ) {
   require a == b
   claim if incriminates(a, evidence, suspects) { incriminates(b, evidence, suspects) }
-
-  prove every number: Int { a.get(number) == b.get(number) }
-  prove every number: Int {
-    every item: Text { clears(a, number, item) == clears(b, number, item) }
-  }
 }
