@@ -329,6 +329,13 @@ pub proof fn Ledger.has_valid_record(self, record: Record, undecided: [Text]) {
   prove record.evidence_is_valid()
 }
 
+// A record leaves out nothing but the statuses, and what's counted from those.
+pub proof fn Ledger.is_fixed_by_record(self, other: Ledger) {
+  claim if @record() == other.record() and @statuses == other.statuses { self == other }
+
+  if @statuses == other.statuses { permutation_of_equal_maps(@statuses, other.statuses) }
+}
+
 proof fn equal_tests_agree(
   a: Map<Int, Test>,
   b: Map<Int, Test>,

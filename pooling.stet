@@ -369,6 +369,11 @@ fn planner_from(take contents: Save) -> Planner? {
   }
 
   restored = try Ledger.restore(record, names)
+  prove every original: Planner {
+    if original.is_described_by(old contents) { restored == original.ledger }
+  } by {
+    restored.is_fixed_by_record(original.ledger)
+  }
 
   var planned = Backlog.new(tallies)
   for arrival, submission in undecided {
@@ -415,8 +420,7 @@ spec fn Planner.is_described_by(self, contents: Save) -> Bool {
 // Whether two planners have the same ledger and tallies, and the same undecided items, of the same
 // classes and in the same order. Only the arrivals' numbers and the queue's layout may differ.
 pub spec fn Planner.knows_the_same_as(self, other: Planner) -> Bool {
-  @ledger.record() == other.ledger.record()
-    and @ledger.statuses == other.ledger.statuses
+  @ledger == other.ledger
     and @tallies().entry_list() == other.tallies().entry_list()
     and (every item: Text { @ticket(item)?.class == other.ticket(item)?.class })
     and every one, _ in @backlog.tickets {
