@@ -1,4 +1,7 @@
 # Notes
+## Open question
+- How much memory is "far beyond their size", for the bytes given to `restore`? I took it to mean that memory stays in proportion to them, with no fixed cap, since a cap would refuse real saves. README.md has the factors, which reach about 90 for tiny names that each have their own class.
+
 ## Rules that must always hold
 1. Every item that I submit gets exactly one verdict: none is lost, and none is judged twice.
 2. If my tests tell the truth, so does every verdict.

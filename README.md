@@ -37,12 +37,38 @@ demo/main.stet is a longer example, of a merge queue. For Python, `stet build --
 | `reported(number)` | Returns the items and outcome of a pool, such as one that a verdict names. |
 | `unreported_pools()` | Lists the pools that are still out. If a test was lost or unclear, run that pool again. |
 | `undecided_count()` | Counts the items that have no verdict yet. |
+| `undecided_items()` | Lists each item that has no verdict, with its class, in the order submitted. |
+| `verdicts_after(count)` | Lists the verdicts after the first `count`, in the order that reports returned them. Its time depends only on how many it returns. |
 | `rate(class)` | Estimates the chance that an item of the class is bad. |
 | `tallies()`, `set_tally(class, tally)` | Get and set the counts behind the rates, to carry them over to a new planner or to start from what you know. |
+| `save()` | Returns all that the planner knows, as bytes for you to store. |
+| `Planner.restore(saved)` | Makes a planner that carries on from a save. It refuses bytes that it can't read as one (`unreadable_save`, with their size). |
 
-A planner lives in memory, and only its tallies can be saved. Each planner numbers its pools from 0, so after a restart, a late result may have the number of a new pool. It's refused unless it has the same items too. Items are known only by name, so give a mended item a new name across a restart as well.
+A planner lives in memory. It keeps every verdict, and the items of every reported pool, until you drop it. A million items take about 3 seconds and 400 to 650 MB, with names of up to 40 characters. Pools of thousands that fail again and again can take gigabytes, which a lower size limit prevents.
 
-It keeps every verdict, and the items of every reported pool, until you drop it. A million items take about 3 seconds and 400 to 650 MB, with names of up to 40 characters. Pools of thousands that fail again and again can take gigabytes, which a lower size limit prevents.
+## Saving and restarting
+A save can be restored in any process, from any language, as often as you like, and later versions will read it too. The restored planner answers every call as the saved one would have, so a pool that was out can still be reported. Saving changes nothing, and the same calls give the same bytes.
+
+To miss no verdict, wherever your program stops, store a count of the verdicts that you've dealt with, and keep to this order. On a restart, restore the latest save, read the count, and begin at step 3.
+1. Submit new items, report results and take pools. Don't start those tests yet, or act on the verdicts that `report` returns.
+2. Store `save()`, so that it replaces the last one all at once, as by writing a new file, syncing it and renaming it. Only then treat those items and results as received.
+3. Start a test for each of `unreported_pools()` that has none running.
+4. For each of `verdicts_after(count)`, act on it, and then add one to the count and store that. Go back to step 1.
+
+If you stop between acting and storing the count, you'll get that verdict again, so make acting safe to repeat, or store the count in the same transaction. Never act on a verdict that isn't in a stored save: after a restart, another could take its place in the list, and your count would skip that one.
+
+A restored planner knows nothing that happened after its save. So if you start a test sooner than step 3, or start over with a new planner, a late result may have the number of another pool. It's refused unless it has the same items too. Items are known only by name, so give a mended item a new name across a restart as well.
+
+**Size and time.** A save holds the whole history, so on a large planner, do many calls in step 1 for each save. These are for a million items in ten classes, 3% of them bad, with a limit of 64, from Python. While it saves, the process can need nearly twice its usual memory.
+
+| Names | Items | Size | Saving | Restoring |
+|-|-|-|-|-|
+| 10 characters | all waiting | 19 MB | 0.3 s | 1 s |
+| 10 characters | all decided | 43 MB | 0.4 s | 0.6 s |
+| 40 characters | all waiting | 50 MB | 0.4 s | 1.3 s |
+| 40 characters | all decided | 135 MB | 0.9 s | 0.6 s |
+
+**Damage.** `restore` refuses bytes that are empty, cut short, added to, changed in any one byte, not a save, or in a format that this version doesn't know. It can't spot a careful forgery, since anyone can work out the checksum. A forgery that it accepts still keeps a planner's rules, but may hold tests that you never ran, so keep saves where only you can write. Whatever the bytes, restoring takes time and memory in proportion to their size. The saves above take 5 to 22 times their size in memory, and the most that was measured is about 90 times, for names of three characters that each have their own class.
 
 ## How it chooses
 - **Rates.** A new class starts at 10% bad. Each verdict moves its class's rate, and old verdicts fade. A class learns nothing from the others, so use a few broad classes, or set a tally for each, and don't give each item a class of its own. 20,000 items that were 60% bad, each of its own class, took about 41,000 tests, which is twice as many as not pooling.
@@ -68,6 +94,9 @@ These hold for any order of calls, with any number of pools out at once, and wit
 - With confirming on, an item is called bad only by a test in which it failed alone, whether or not the tests are truthful.
 - An item that's tested alone gets its verdict from that report, and the verdict names only that pool.
 - `report` returns each verdict once, and a verdict never changes.
+- `verdicts_after` gives the verdicts past your count, in the order that reports returned them, and a verdict's place never changes. `undecided_items` gives the other items, with their classes, in the order submitted. Together they name every submitted item exactly once.
+- Every save can be restored by the version that wrote it. The restored planner has the same limit, confirming, tallies, verdicts, reported pools, pools that are out, splits, confirmations and numbering, and the same undecided items, with the same classes and in the same order. That it then picks the same pools is only tested.
+- `restore` refuses a save that's cut short, added to at the end or changed in any one byte. Whatever the bytes, it checks them on every call, and either refuses them or gives a planner for which this whole list holds, taking the tests in the save as ones that you reported.
 - The queue holds exactly the items that wait, once each, and `next_pool` doesn't return none while one does. If it returns none and every pool has been reported, every item has its verdict.
 - The two halves of a split hold all of its suspects. When a half fails, the items of the other half wait again, with no verdict.
 - No pool is empty or exceeds the size limit, and pools that are out together share no item.
@@ -81,7 +110,7 @@ These hold for any order of calls, with any number of pools out at once, and wit
 
 It's also proved that if you submit items and then truthfully test each pool in turn, the tests come to an end with the right verdict for every item, with confirming on or off (proved.stet). That they also come to an end with several pools out at once is only tested.
 
-The proofs assume that memory doesn't run out, and that the toolchain's collections keep their own claims. They stop at the Stet calls, and don't cover the code that passes values to and from Python.
+The proofs assume that memory doesn't run out, and that the toolchain's collections keep their own claims. They stop at the Stet calls, and don't cover the code that passes values to and from other languages.
 
 ## What's checked at run time
 A size limit has to be at least 1, and a count at least 0. Their types check that when you make one, and Python raises `InvalidArgument`.
@@ -89,4 +118,5 @@ A size limit has to be at least 1, and a count at least 0. Their types check tha
 ## What's only tested
 - **The choices.** That's the rate that a class's counts give, which items follow the first into a pool and how many, where a split is cut, and the turn that each split or confirmation takes. A slip there costs tests, and can't make a verdict wrong. tests/choices.tests checks each pool, cut and rate against a plain model of "How it chooses", and the queue is also compared with a plain list.
 - **The savings.** In simulated runs of 20,000 items, the planner uses within 10% of the fewest tests that any method could average. Those runs have one to three classes, at least 2% bad items overall, room for large pools, one pool out at a time, and confirming off. It does worse when it has less to learn from. At 0.5% bad, runs by hand took 2.2 times the fewest with 1,000 classes, and 3.6 times with every pool taken before any was reported.
-- **The rest.** That's the order of a report's verdicts and of `unreported_pools`, that the latter lists each pool only once, and the calls from Python. The time and memory above were measured by hand.
+- **Restarts.** tests/restarts.tests gives the same calls to a planner that's restarted and one that isn't, and compares their answers and their saves. It also reads a save in the first format, which every later version has to pass. tests/stopping.tests follows the four steps above, and stops at random between them. save.tests tries forgeries, including some that are made to cost time or memory.
+- **The rest.** That's the order of a report's verdicts and of `unreported_pools`, that the latter lists each pool only once, and the calls from Python. The times and memory above were measured by hand. Restoring and saving were also tried by hand from C, Go and Rust. The JavaScript, Wasm, Swift and Kotlin packages build with these calls, but haven't been run.
