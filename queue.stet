@@ -3,15 +3,17 @@
 // A pool starts with the oldest item, so that nothing waits forever, and is filled with the safest
 // ones. All the items of a class share a risk, so each class has a line of its own and only the
 // front of each line is ranked. A change of risk then costs the same however many items wait.
+import sorted { SortedMap }
+
 import ./fronts { Fronts, Rank }
 import ./risk
 
 // `arrival` counts submissions. An item that comes back keeps it, and so keeps its place.
 pub data Ticket { item: Text, class: Text, arrival: Int }
 
-type Line { risk: F64, tickets: Heap<Ticket> = Heap() }
-  claim every ticket: Ticket { @tickets.items().count_of(ticket) <= 1 }
-  claim is_heap(@tickets.items(), is_older)
+// The items of one class, by their arrivals.
+type Line { risk: F64, items: SortedMap<Int, Text> = SortedMap.new() }
+  claim @items.is_valid()
 
 pub type Queue {
   // A class only has a line while it has items waiting.
@@ -23,13 +25,15 @@ pub type Queue {
   // Each ticket is in its class's line, and the lines have no others.
   claim every item: Text {
     if @tickets.get(item) is some(ticket) {
-      ticket.item == item and @lines.get(ticket.class) is some(line) and line.has(ticket)
+      ticket.item == item
+        and @lines.get(ticket.class) is some(line)
+        and line.items.get(ticket.arrival) == item
     }
   }
   claim every class, line in @lines {
-    every ticket: Ticket {
-      if line.has(ticket) {
-        ticket.class == class and @tickets.get(ticket.item) == ticket
+    every arrival: Int {
+      if line.items.get(arrival) is some(item) {
+        @tickets.get(item) == Ticket { item, class, arrival }
       }
     }
   }
@@ -44,7 +48,7 @@ pub type Queue {
   }
 
   // Each line's front is ranked, and nothing else is.
-  claim every _, line in @lines { not line.tickets.is_empty() }
+  claim every _, line in @lines { not line.items.is_empty() }
   claim every class: Text { @fronts.ranks.get(class) == @lines.get(class)?.rank() }
   claim @fronts.count() == @lines.size
 
@@ -64,9 +68,18 @@ pub fn Queue.add(edit self, ticket: Ticket, class_risk: F64) {
   edit line = @lines.get_or_insert(ticket.class, Line { risk: class_risk })
   if line.rank() is some(rank) { @fronts.remove(ticket.class, rank) }
   line.risk = class_risk
-  line.push(ticket)
+  _ = line.items.put(ticket.arrival, ticket.item)
   @fronts.add(ticket.class, line.rank() else never)
   @tickets = proof_only(@tickets.with_entry(ticket.item, ticket))
+}
+
+// Takes one ticket out, from anywhere in its line.
+pub fn Queue.remove(edit self, ticket: Ticket) {
+  proved require @tickets.get(ticket.item) == ticket
+  claim never panics
+  claim @tickets == (old @tickets).without(ticket.item) and keeps_risks(old self, self)
+
+  _ = @take_out(ticket.class, ticket.arrival)
 }
 
 pub fn Queue.set_risk(edit self, class: Str, class_risk: F64) {
@@ -119,38 +132,28 @@ fn Queue.take_front(edit self, class: Str) -> Text {
   claim never panics
   claim (old @tickets).get(result)?.class == class and @tickets == (old @tickets).without(result)
   claim keeps_risks(old self, self)
-  claim (old @tickets).get(result) == (old @lines)[class].tickets.peek()
+  claim (old @tickets).get(result)?.arrival == (old @lines)[class].rank()?.1
+
+  @take_out(class, (@lines[class].rank() else never).1)
+}
+
+fn Queue.take_out(edit self, class: Str, arrival: Int) -> Text {
+  proved require @lines.get(class) is some(found) and found.items.has(arrival)
+  claim never panics
+  claim (old @tickets).get(result) == Ticket { item: result, class, arrival }
+  claim @tickets == (old @tickets).without(result) and keeps_risks(old self, self)
 
   edit line = @lines[class]
   @fronts.remove(class, line.rank() else never)
-  ticket = line.pop()
+  item = line.items.remove(arrival) else never
   if line.rank() is some(rank) { @fronts.add(class, rank) } else { _ = @lines.swap_remove(class) }
-  @tickets = proof_only(@tickets.without(ticket.item))
-  ticket.item
+  @tickets = proof_only(@tickets.without(item))
+  item
 }
 
-fn Line.rank(self) -> Rank? { (@risk.bits(), (try @tickets.peek()).arrival) }
-
-fn Line.push(edit self, ticket: Ticket) {
-  proved require not @has(ticket)
-  claim every other: Ticket { @has(other) == (other == ticket or (old self).has(other)) }
-
-  @tickets.push(ticket, is_older)
-}
-
-fn Line.pop(edit self) -> Ticket {
-  proved require not @tickets.is_empty()
-  claim (old @tickets).peek() == result
-  claim every other: Ticket { @has(other) == (other != result and (old self).has(other)) }
-
-  @tickets.pop(is_older) else never
-}
-
-fn is_older(a: Ticket, b: Ticket) -> Bool { a.arrival < b.arrival }
+fn Line.rank(self) -> Rank? { (@risk.bits(), (try @items.first()).key) }
 
 // The claims above are written in these terms.
-
-spec fn Line.has(self, ticket: Ticket) -> Bool { @tickets.items().has(ticket) }
 
 // Whether these items were waiting and have been taken, once each, and all the others still wait.
 pub spec fn was_taken(before: Queue, after: Queue, items: [Text]) -> Bool {
@@ -202,7 +205,7 @@ pub spec fn Queue.is_oldest(self, item: Text) -> Bool {
   }
 }
 
-// A line is a heap, so no ticket is older than the front of its line.
+// A line is sorted, so no ticket is older than the front of its line.
 proof fn Queue.fronts_are_oldest(self) {
   claim every item: Text {
     if @tickets.get(item) is some(ticket) {

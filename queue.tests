@@ -40,10 +40,19 @@ test "a new risk applies to items that are already waiting" {
   expect queue.drain(4) == ["0 3", "1", "2"]
 }
 
+test "an item can be removed from the front, the middle or the end of its line" {
+  var queue = queue_of([0.01, 0.02, 0.01, 0.01, 0.01, 0.01, 0.02])
+  for arrival in [0, 3, 5] {
+    queue.remove(Ticket { item: "{arrival}", class: "0.01", arrival })
+  }
+
+  expect queue.drain(3) == ["1 2 4", "6"]
+}
+
 type Class = red | green | blue
 type Percent = Int where 1 <= it <= 60
 type SmallLimit = Int where 1 <= it <= 6
-type Step = add(Class) | put_back | set_risk(Class, Percent) | take_pool(SmallLimit)
+type Step = add(Class) | put_back | remove(u8) | set_risk(Class, Percent) | take_pool(SmallLimit)
 
 // The next pool, from a list of the waiting items in the order that they arrived.
 fn plain_pool(waiting: [Ticket], risks: Map<Text, F64>, limit: Int) -> List<Ticket> {
@@ -74,6 +83,9 @@ test "the queue agrees with a plain list" (start: List<Class>, steps: List<Step>
       :put_back => if taken.pop() is some(ticket) {
         queue.add(ticket, risks[ticket.class])
         waiting = (waiting + [ticket]).sorted_by(each => each.arrival)
+      }
+      :remove(pick) => if not waiting.is_empty() {
+        queue.remove(waiting.remove(pick % waiting.size))
       }
       :set_risk(class, percent) => {
         risks[class.name] = F64(percent) / 100.0
