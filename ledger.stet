@@ -39,6 +39,10 @@ pub type Refusal =
   | wrong_items(Int)
   // This holds the number of bytes that were given.
   | unreadable_save(Int)
+  | unknown_item(Text)
+  | already_decided(Text)
+  // This holds the number of the pool, which is still out.
+  | item_in_pool(Int)
 
 pub Refusal is Shown {
   fn text(self) -> Text {
@@ -48,6 +52,9 @@ pub Refusal is Shown {
       :already_reported(number) => "pool {number} has already been reported"
       :wrong_items(number) => "pool {number} wasn't proposed with those items"
       :unreadable_save(size) => "this version can't read a save from those {size} bytes"
+      :unknown_item(item) => "item {item} hasn't been submitted"
+      :already_decided(item) => "item {item} already has its verdict"
+      :item_in_pool(number) => "the item is in pool {number}, which hasn't been reported"
     }
   }
 }
@@ -55,7 +62,8 @@ pub Refusal is Shown {
 // A held item belongs to the group with that number. A decided one has the verdict at that place.
 pub type Status = waiting | held(Int) | decided(Int)
 
-// Items that are out of the queue until one pool, which has the group's number, is reported.
+// Items that are out of the queue until one pool is reported. Once that's proposed, the group has
+// its number.
 pub data Group {
   members: List<Text>,
   // The pool is this many of the first members, and the rest are the other half of a split. It's 0
@@ -73,23 +81,29 @@ pub type Ledger {
   // Whether a last suspect is tested alone before it's called bad.
   pub readonly confirms: Bool,
   pub readonly statuses: Map<Text, Status> = Map(),
+  // These have no status, and only their names are kept.
+  pub readonly withdrawn: Set<Text> = Set(),
   pub readonly tests: Map<Int, Test> = Map(),
   // These are in the order that reports returned them.
   pub readonly verdicts: List<Verdict> = [],
   pub readonly waiting: Size = 0,
   groups: Map<Int, Group> = Map(),
   // Groups get their numbers as they form, and are proposed in that order. So those from
-  // `proposed` up to `numbered` are the suspects that are still to be split or confirmed.
+  // `next_turn` up to `numbered` are the suspects that are still to be split or confirmed.
   proposed: Size = 0,
+  next_turn: Size = 0,
   numbered: Size = 0,
+  // How many groups were broken up by a withdrawal before their turn. Each leaves a gap in the
+  // numbers, so a later group is renumbered when it's proposed.
+  skipped: Size = 0,
 }
   claim @waiting == count_waiting(@statuses)
-  claim @proposed <= @numbered
+  claim every item in @withdrawn { not @statuses.has(item) }
 
   // Each number stands for something that's stored, so memory runs out before the numbers do.
-  claim @numbered == @groups.size + @tests.size
+  claim @numbered == @groups.size + @tests.size + @skipped and @skipped <= @withdrawn.size
   claim every number in 0..@proposed { @groups.has(number) or @tests.has(number) }
-  claim every number in @proposed..@numbered { @groups.has(number) }
+  claim is_first_turn(@groups, @proposed, @numbered, @next_turn)
   claim every number, _ in @tests { 0 <= number < @proposed and not @groups.has(number) }
 
   claim every _, found in @tests { 1 <= found.items.size <= @limit }
@@ -138,9 +152,40 @@ pub type Ledger {
 pub fn Ledger.new(limit: PoolLimit, confirms: Bool) -> Ledger { Ledger { limit, confirms } }
 
 pub fn Ledger.admit(edit self, item: Str) fails Refusal {
-  if @statuses.has(item) { fail :duplicate_item(item) }
+  if @statuses.has(item) or @withdrawn.has(item) { fail :duplicate_item(item) }
   @statuses[item] = :waiting
   @waiting += 1
+}
+
+// Drops an item that's waiting or a suspect. A suspect may have been the bad one, so nothing is
+// known any more against those that were held with it, and they wait again. This returns all of
+// those suspects, including the item itself.
+pub fn Ledger.withdraw(edit self, item: Str) -> List<Text> fails Refusal {
+  proved require not @withdrawn.has(item)
+
+  status = @statuses.get(item) else fail :unknown_item(item)
+  if status is :decided(_) { fail :already_decided(item) }
+
+  var released = List<Text>()
+  if status is :held(number) {
+    edit group = @groups[number]
+    if not group.members[group.pool_size..].has(item) { fail :item_in_pool(number) }
+    released = group.members.split_off(group.pool_size)
+    group.evidence = []
+    set_all(edit @statuses, released, :waiting)
+    @waiting += released.size
+
+    if number >= @proposed {
+      _ = @groups.swap_remove(number)
+      @skipped += 1
+      @next_turn = first_turn(@groups, @next_turn, @numbered)
+    }
+  }
+
+  _ = @statuses.swap_remove(item)
+  @waiting -= 1
+  @withdrawn.add(item)
+  released
 }
 
 pub fn Ledger.verdict(self, item: Str) -> Verdict? {
@@ -158,7 +203,7 @@ pub fn Ledger.unreported_pools(self) -> List<Pool> {
 
 // Returns the oldest group that's known to hold a bad item and hasn't been split or confirmed yet.
 pub fn Ledger.next_suspects(self) -> [Text]? {
-  if @proposed < @numbered { @groups[@proposed].members[..] } else { none }
+  if @next_turn < @numbered { @groups[@next_turn].members[..] } else { none }
 }
 
 // Proposes a pool of waiting items. Any suspects have to be proposed first.
@@ -168,11 +213,12 @@ pub fn Ledger.propose_waiting(edit self, items: [Text]) -> Pool {
   proved require @are_waiting(items) and are_distinct(items)
   claim @statuses.size == old @statuses.size
 
-  number = @numbered
+  number = @proposed
   set_all(edit @statuses, items, :held(number))
   @groups[number] = Group { members: items, pool_size: items.size, evidence: [] }
   @waiting -= items.size
   @numbered += 1
+  @next_turn += 1
   @proposed += 1
   Pool { number, items }
 }
@@ -183,10 +229,28 @@ pub fn Ledger.propose_suspects(edit self, size: Size) -> Pool {
   require @next_suspects() is some(suspects) and (size == 1 or 1 <= size < suspects.size)
 
   number = @proposed
-  edit group = @groups[number]
-  group.pool_size = size
+  if @next_turn != number {
+    moved = @groups.swap_remove(@next_turn) else panic("the next suspects have a group")
+    set_all(edit @statuses, moved.members, :held(number))
+    @groups[number] = moved
+  }
+
+  @groups[number].pool_size = size
   @proposed += 1
-  Pool { number, items: group.members[..size] }
+  @next_turn = first_turn(@groups, @next_turn + 1, @numbered)
+  Pool { number, items: @groups[number].members[..size] }
+}
+
+// Returns the first number in this range that a group has, or `end` if there's none.
+fn first_turn(groups: Map<Int, Group>, start: Size, end: Size) -> Size {
+  proved require start <= end
+  claim is_first_turn(groups, start, end, result)
+
+  for number in start..end {
+    if groups.has(number) { return number }
+  }
+
+  end
 }
 
 pub fn Ledger.report(edit self, tested: Pool, outcome: Outcome) -> Progress fails Refusal {
@@ -526,6 +590,12 @@ pub spec fn are_distinct(items: [Text]) -> Bool {
   }
 }
 
+spec fn is_first_turn(groups: Map<Int, Group>, start: Int, end: Int, turn: Int) -> Bool {
+  start <= turn <= end
+    and (turn == end or groups.has(turn))
+    and every number in start..turn { not groups.has(number) }
+}
+
 spec fn count_waiting(statuses: Map<Text, Status>) -> Int {
   statuses.values().count(status => status is :waiting)
 }
@@ -543,7 +613,9 @@ spec fn only_sets(
 }
 
 // How many groups of suspects are still to be split or confirmed.
-pub spec fn Ledger.unsplit_count(self) -> Int { @numbered - @proposed }
+pub spec fn Ledger.unsplit_count(self) -> Int {
+  @groups.values().count(group => group.pool_size == 0)
+}
 
 // Whether a report gave some verdict, or else left its pool's own items as suspects to be split.
 pub spec fn narrows(before: Ledger, after: Ledger, number: Int, verdicts: [Verdict]) -> Bool {

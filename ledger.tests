@@ -55,6 +55,47 @@ test "a bad verdict leaves out the failures before the last one" {
   expect ledger.report(pool(2, ["a"]), :passed).verdicts == [good("a", [2]), bad("b", [1, 2])]
 }
 
+test "a withdrawn item has no status, and its name stays taken" {
+  var ledger = ledger_of(["a", "b"])
+  expect ledger.withdraw("a").is_empty()
+  expect ledger.statuses.keys() == ["b"] and ledger.waiting == 1
+  expect ledger.admit("a") fails :duplicate_item("a")
+}
+
+test "withdrawing from the other half leaves the pool as it is, and its pass condemns nobody" {
+  var ledger = ledger_in_a_split()
+  expect ledger.withdraw("d") == ["c", "d"]
+  expect ledger.statuses["c"] == :waiting and ledger.waiting == 1
+  expect ledger.unreported_pools() == [pool(1, ["a", "b"])]
+  expect ledger.report(pool(1, ["a", "b"]), :passed).verdicts == [good("a", [1]), good("b", [1])]
+  expect ledger.next_suspects() is none
+}
+
+// Pools 0 to 3 held two items each, and all failed.
+fn ledger_with_four_splits() -> Ledger {
+  names: List<Text> = ["a", "b", "c", "d", "e", "f", "g", "h"]
+  var ledger = ledger_of(names)
+  for items in names.chunks(2) { _ = ledger.propose_waiting(items) }
+  for proposed in ledger.unreported_pools() { _ = ledger.report(proposed, :failed) }
+  ledger
+}
+
+test "the splits that are left keep their order, and their pools have no gaps in their numbers" {
+  var ledger = ledger_with_four_splits(), left = List<Text>()
+  for (first, second) in [("a", "b"), ("c", "d"), ("e", "f"), ("g", "h")] {
+    if each(false, true) { _ = ledger.withdraw(second) } else { left.push(first) }
+  }
+
+  for at, item in left { expect ledger.propose_suspects(1) == pool(4 + at, [item]) }
+  expect ledger.next_suspects() is none
+  for at, item in left {
+    expect ledger.withdraw(item) fails :item_in_pool(number) and number == 4 + at
+  }
+
+  ledger.admit("i")
+  expect ledger.propose_waiting(["i"]) == pool(4 + left.size, ["i"])
+}
+
 test "a refused call changes nothing" {
   var ledger = ledger_in_a_split()
   _ = ledger.report(pool(1, ["a", "b"]), :failed)
@@ -67,5 +108,6 @@ test "a refused call changes nothing" {
 
   // The suspects a and b have this number, but their pool hasn't been proposed.
   expect ledger.report(pool(2, ["a"]), :passed) fails :unknown_pool(2)
+  expect ledger.withdraw("z") fails :unknown_item("z")
   expect ledger == before
 }

@@ -49,7 +49,18 @@ pub fn Ledger.restore(take record: Record, undecided: [Text]) -> Ledger? {
   Record { limit, confirms, verdicts, tests, groups, proposed } = take record
   waiting = statuses.count((_, status) => status is :waiting)
   numbered = groups.size + tests.size
-  Ledger { limit, confirms, statuses, tests, verdicts, waiting, groups, proposed, numbered }
+  Ledger {
+    limit,
+    confirms,
+    statuses,
+    tests,
+    verdicts,
+    waiting,
+    groups,
+    proposed,
+    next_turn: proposed,
+    numbered,
+  }
 }
 
 // Whether each number in use stands for one test or one group, whose sizes are allowed.

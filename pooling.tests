@@ -309,6 +309,9 @@ test "a refusal says what was wrong" {
   expect "{Refusal.already_reported(7)}" == "pool 7 has already been reported"
   expect "{Refusal.wrong_items(7)}" == "pool 7 wasn't proposed with those items"
   expect "{Refusal.unreadable_save(7)}" == "this version can't read a save from those 7 bytes"
+  expect "{Refusal.unknown_item("a")}" == "item a hasn't been submitted"
+  expect "{Refusal.already_decided("a")}" == "item a already has its verdict"
+  expect "{Refusal.item_in_pool(7)}" == "the item is in pool 7, which hasn't been reported"
 }
 
 fn of_code(items: Str) -> List<Submission> {
