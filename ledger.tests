@@ -86,6 +86,9 @@ test "the splits that are left keep their order, and their pools have no gaps in
     if each(false, true) { _ = ledger.withdraw(second) } else { left.push(first) }
   }
 
+  undecided = ledger.statuses.keys()
+  expect Ledger.restore(ledger.record(), undecided) == ledger
+
   for at, item in left { expect ledger.propose_suspects(1) == pool(4 + at, [item]) }
   expect ledger.next_suspects() is none
   for at, item in left {

@@ -10,6 +10,9 @@ pub data Record {
   tests: Map<Int, Test>,
   groups: Map<Int, Group>,
   proposed: Size,
+  // A save from before items could be withdrawn has neither of these.
+  withdrawn: Set<Text> = Set(),
+  skipped: Size = 0,
 }
 
 pub fn Ledger.record(self) -> Record {
@@ -20,6 +23,8 @@ pub fn Ledger.record(self) -> Record {
     tests: @tests,
     groups: @groups,
     proposed: @proposed,
+    withdrawn: @withdrawn,
+    skipped: @skipped,
   }
 }
 
@@ -42,24 +47,28 @@ pub fn Ledger.restore(take record: Record, undecided: [Text]) -> Ledger? {
 
   if not record.has_valid_pools() { return none }
   statuses = try record.statuses(undecided)
+  if record.withdrawn.any(item => statuses.has(item)) { return none }
   passes = try record.passes(statuses)
   prove record.no_suspect_is_in(passes)
   if not record.has_valid_evidence(passes) { return none }
 
-  Record { limit, confirms, verdicts, tests, groups, proposed } = take record
+  Record { limit, confirms, verdicts, tests, groups, proposed, withdrawn, skipped } = take record
   waiting = statuses.count((_, status) => status is :waiting)
-  numbered = groups.size + tests.size
+  numbered = groups.size + tests.size + skipped
+  next_turn = first_turn(groups, proposed, numbered)
   Ledger {
     limit,
     confirms,
     statuses,
+    withdrawn,
     tests,
     verdicts,
     waiting,
     groups,
     proposed,
-    next_turn: proposed,
+    next_turn,
     numbered,
+    skipped,
   }
 }
 
@@ -67,8 +76,11 @@ pub fn Ledger.restore(take record: Record, undecided: [Text]) -> Ledger? {
 fn Record.has_valid_pools(self) -> Bool {
   claim result == @pools_are_valid()
 
-  numbered = @groups.size + @tests.size
-  for number in 0..numbered {
+  // This keeps the search for the next turn short, whatever numbers a forgery gives its groups.
+  if @skipped > @withdrawn.size { return false }
+
+  numbered = @groups.size + @tests.size + @skipped
+  for number in 0..@proposed {
     if not @groups.has(number) and not @tests.has(number) { return false }
   }
 
@@ -239,6 +251,7 @@ fn Record.leaves(self, passes: Map<Text, Int>, evidence: [Int], suspects: [Text]
 pub spec fn Record.is_valid(self, statuses: Map<Text, Status>, undecided: [Text]) -> Bool {
   @pools_are_valid()
     and @is_placed_by(statuses, undecided)
+    and (every item in @withdrawn { not statuses.has(item) })
     and @honors_passes(statuses)
     and @evidence_is_valid()
 }
@@ -250,9 +263,10 @@ spec fn Record.no_suspect_is_in(self, passes: Map<Text, Int>) -> Bool {
 }
 
 spec fn Record.pools_are_valid(self) -> Bool {
-  numbered = @groups.size + @tests.size
+  numbered = @groups.size + @tests.size + @skipped
   @proposed <= numbered
-    and (every number in 0..numbered { @groups.has(number) or @tests.has(number) })
+    and @skipped <= @withdrawn.size
+    and (every number in 0..@proposed { @groups.has(number) or @tests.has(number) })
     and (every number, found in @tests {
       0 <= number < @proposed and not @groups.has(number) and 1 <= found.items.size <= @limit
     })

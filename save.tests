@@ -46,6 +46,14 @@ type Forgery =
   | bad_though_it_passed
   | bad_without_being_confirmed
   | bad_by_failing_with_itself
+  | withdrawn_and_waiting
+  | withdrawn_and_in_a_pool
+  | withdrawn_and_suspect
+  | withdrawn_and_decided
+  | bad_though_a_withdrawn_item_could_be
+  | skipped_without_a_withdrawal
+  | turn_far_ahead
+  | skipped_a_proposed_pool
 
 fn Save.forge(edit self, forgery: Forgery) {
   edit record = @record
@@ -86,6 +94,26 @@ fn Save.forge(edit self, forgery: Forgery) {
       record.confirms = true
       record.tests[0].items = ["b", "b"]
       record.verdicts[1].tests = [0]
+    }
+    :withdrawn_and_waiting => record.withdrawn.add("i")
+    :withdrawn_and_in_a_pool => record.withdrawn.add("e")
+    :withdrawn_and_suspect => record.withdrawn.add("g")
+    :withdrawn_and_decided => record.withdrawn.add("a")
+    :bad_though_a_withdrawn_item_could_be => {
+      record.withdrawn.add("z")
+      record.limit = 3
+      record.tests[0].items.push("z")
+    }
+    :skipped_without_a_withdrawal => record.skipped = 1
+    :turn_far_ahead => {
+      record.withdrawn.add("z")
+      record.skipped = 1 << 50
+      record.groups[1 << 50] = record.groups.swap_remove(6) else panic("g and h are suspects")
+    }
+    :skipped_a_proposed_pool => {
+      record.withdrawn.add("z")
+      record.skipped = 1
+      _ = record.groups.swap_remove(4)
     }
   }
 }
