@@ -1,4 +1,4 @@
-// The items that have no verdict yet, and the rates by which they're pooled.
+// The items that are still to get a verdict, and the rates by which they're pooled.
 //
 // Its claims hold between any two of its calls, so the planner can bring it into line with the
 // ledger one item at a time.
@@ -83,6 +83,13 @@ pub fn Backlog.settle(edit self, item: Str, is_bad: Bool) {
   ticket = @tickets.swap_remove(item) else never
   @rates.record(ticket.class, is_bad)
   @queue.set_risk(ticket.class, @rates.of(ticket.class))
+}
+
+// Drops an item from the queue, and learns nothing from it.
+pub fn Backlog.withdraw(edit self, item: Str) {
+  proved require @is_queued(item)
+
+  @queue.remove(@tickets.swap_remove(item) else never)
 }
 
 pub fn Backlog.set_tally(edit self, class: Str, tally: Tally) {

@@ -151,6 +151,8 @@ pub type Ledger {
 
 pub fn Ledger.new(limit: PoolLimit, confirms: Bool) -> Ledger { Ledger { limit, confirms } }
 
+pub fn Ledger.submitted_count(self) -> Int { @statuses.size + @withdrawn.size }
+
 pub fn Ledger.admit(edit self, item: Str) fails Refusal {
   if @statuses.has(item) or @withdrawn.has(item) { fail :duplicate_item(item) }
   @statuses[item] = :waiting

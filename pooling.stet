@@ -34,7 +34,7 @@ pub type Planner { ledger: Ledger, backlog: Backlog = Backlog.new() }
   // The backlog and the ledger agree on which items have no verdict yet, and which of those wait.
   claim every item: Text { @backlog.tickets.has(item) == @ledger.is_undecided(item) }
   claim every item: Text { @backlog.is_queued(item) == @ledger.is_waiting(item) }
-  claim every _, ticket in @backlog.tickets { ticket.arrival < @ledger.statuses.size }
+  claim every _, ticket in @backlog.tickets { ticket.arrival < @ledger.submitted_count() }
 
   // A pass clears every item in its pool.
   claim @ledger.honors_passes()
@@ -105,10 +105,20 @@ export fn Planner.submit(edit self, item: Str, class: Str) fails Refusal {
     }
   }
 
-  ticket = Ticket { item, class, arrival: @ledger.statuses.size }
+  ticket = Ticket { item, class, arrival: @ledger.submitted_count() }
   @ledger.admit(item)
   @backlog.admit(ticket)
   @backlog.enqueue(item)
+}
+
+// Drops an item that's waiting or a suspect, so that it's in no later pool and gets no verdict. Its
+// name stays taken, and withdrawing it again changes nothing. A suspect may have been the bad one,
+// so any that were held with it go back to their places in the queue.
+export fn Planner.withdraw(edit self, item: Str) fails Refusal {
+  if @ledger.withdrawn.has(item) { return }
+
+  for suspect in @ledger.withdraw(item) { @backlog.enqueue(suspect) }
+  @backlog.withdraw(item)
 }
 
 // Proposes a pool to test. Call it again before you report to test several at once, since pools
@@ -248,7 +258,7 @@ export fn Planner.unreported_pools(self) -> List<Pool> {
   @ledger.unreported_pools()
 }
 
-// The number of submitted items that have no verdict yet.
+// The number of submitted items that have no verdict yet, and haven't been withdrawn.
 export fn Planner.undecided_count(self) -> Size {
   claim never panics
   claim (result == 0) == every item: Text { not @has(item) or @verdict(item) is not none }
@@ -257,7 +267,7 @@ export fn Planner.undecided_count(self) -> Size {
 }
 
 // Returns each item that has no verdict yet, in the order submitted, whether it's waiting, in a
-// pool or a suspect.
+// pool or a suspect. It leaves out those that were withdrawn.
 export fn Planner.undecided_items(self) -> List<Submission> {
   claim never panics
   claim every found in result { @has(found.item) and @verdict(found.item) is none }
@@ -275,7 +285,8 @@ export fn Planner.undecided_items(self) -> List<Submission> {
   @backlog.submissions()
 }
 
-// Returns an item's verdict, or none if it doesn't have one yet or was never submitted.
+// Returns an item's verdict, or none if it doesn't have one yet, was withdrawn or was never
+// submitted.
 export fn Planner.verdict(self, item: Str) -> Verdict? {
   claim never panics
 
