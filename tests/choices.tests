@@ -49,6 +49,22 @@ fn Model.set_tally(edit self, class: Str, tally: Tally) {
   expect @planner.tallies() == @tallies
 }
 
+// Withdraws a suspect or a waiting item. tests/rules.tests tries the others, which are refused.
+fn Model.withdraw(edit self, pick: Int) {
+  items = @suspects.flat_map(group => group) + @running.flat_map(pool => pool.other_half) + @waiting
+  if items.is_empty() { return }
+  item = items[pick % items.size]
+  @planner.withdraw("{item}")
+
+  if @suspects.find_where(group => group.has(item)) is some(at) { @waiting += @suspects.remove(at) }
+  for edit pool in @running {
+    if pool.other_half.has(item) { @waiting += replace(edit pool.other_half, []) }
+  }
+
+  @waiting.retain(other => other != item)
+  expect @planner.tallies() == @tallies
+}
+
 fn Model.start_test(edit self) {
   proposed = @planner.next_pool()
   expect (proposed is none) == (@suspects.is_empty() and @waiting.is_empty())
@@ -130,7 +146,14 @@ fn Model.finish_test(edit self, pick: Int, has_failed: Bool) {
 type Class = red | green | blue
 type SmallLimit = Int where 1 <= it <= 9
 type BadCount = Int where 0 <= it <= 40
-type Step = submit(Class) | set_tally(Class, u8, BadCount) | start | finish(u8, Bool) | restart
+
+type Step =
+  | submit(Class)
+  | set_tally(Class, u8, BadCount)
+  | start
+  | finish(u8, Bool)
+  | withdraw(u8)
+  | restart
 
 test "any order of calls gets the model's pools and rates" (
   limit: SmallLimit,
@@ -144,6 +167,7 @@ test "any order of calls gets the model's pools and rates" (
       :set_tally(class, good, bad) => model.set_tally(class.name, Tally { good, bad })
       :start => model.start_test()
       :finish(pick, has_failed) => model.finish_test(pick, has_failed)
+      :withdraw(pick) => model.withdraw(pick)
       :restart => model.planner = Planner.restore(model.planner.save())
     }
   }
@@ -159,6 +183,19 @@ test "so does a long day with six testers, in which tallies are set by hand" (se
 
     if model.running.size < 6 { model.start_test() }
     if rng.chance(0.7) { model.finish_test(rng.below(6), has_failed: rng.chance(0.5)) }
+  }
+}
+
+// Results come in bursts, so that several splits wait for their turns at once.
+test "so does a day in which suspects and waiting items are withdrawn" (seed: u32) {
+  var rng = random.new(seed), model = Model.new(6, confirms: each(false, true))
+  for _ in 0..40 {
+    for _ in 0..rng.below(16) { model.submit("class {rng.below(3)}") }
+    model.set_tally("class {rng.below(3)}", Tally { good: 100 })
+    for _ in 0..rng.below(8) { model.start_test() }
+    for _ in 0..rng.below(8) { model.finish_test(rng.below(8), has_failed: rng.chance(0.6)) }
+    for _ in 0..rng.below(3) { model.withdraw(rng.below(24)) }
+    if rng.chance(0.2) { model.planner = Planner.restore(model.planner.save()) }
   }
 }
 

@@ -2,7 +2,7 @@
 import codec
 import random
 
-import pooling { Outcome, Planner, Pool, Submission, Tally, Test, Verdict }
+import pooling { Outcome, Planner, Pool, Refusal, Submission, Tally, Test, Verdict }
 
 // Two planners that get the same calls. Only the second is ever saved and restored.
 type Twins { steady: Planner, restarted: Planner, submitted: Int = 0 }
@@ -12,7 +12,14 @@ fn Twins.new(limit: Int, confirms: Bool) -> Twins {
 }
 
 type Class = red | green | blue
-type Step = submit(Class) | set_tally(Class, u8, u8) | start | finish(u8, Outcome) | restart
+
+type Step =
+  | submit(Class)
+  | set_tally(Class, u8, u8)
+  | start
+  | finish(u8, Outcome)
+  | withdraw(u8)
+  | restart
 
 fn Twins.apply(edit self, step: Step) {
   match step {
@@ -32,6 +39,12 @@ fn Twins.apply(edit self, step: Step) {
       pool = running[pick % running.size]
       expect @restarted.report(pool, outcome) == @steady.report(pool, outcome)
     }
+    :withdraw(pick) => {
+      undecided = @steady.undecided_items()
+      if undecided.is_empty() { return }
+      item = undecided[pick % undecided.size].item
+      expect withdraw(edit @restarted, item) == withdraw(edit @steady, item)
+    }
     :restart => {
       saved = @restarted.save()
       @restarted = Planner.restore(saved)
@@ -39,6 +52,11 @@ fn Twins.apply(edit self, step: Step) {
       @compare()
     }
   }
+}
+
+fn withdraw(edit planner: Planner, item: Str) -> Refusal? {
+  planner.withdraw(item) catch refusal { return refusal }
+  none
 }
 
 fn Twins.compare(self) {
@@ -84,6 +102,7 @@ test "a restored planner answers any calls as the saved one would have" (
 
 test "so it does through a long day with eight testers and many restarts" (seed: u32) {
   var rng = random.new(seed), twins = Twins.new(16, confirms: each(false, true))
+  withdraws = each(false, true)
   for _ in 0..120 {
     for _ in 0..rng.below(5) { twins.apply(:submit(Class.all[rng.below(3)])) }
     if rng.chance(0.05) {
@@ -95,6 +114,7 @@ test "so it does through a long day with eight testers and many restarts" (seed:
       twins.apply(:finish(u8(rng.below(8)), Outcome.all[rng.below(2)]))
     }
 
+    if withdraws and rng.chance(0.3) { twins.apply(:withdraw(u8(rng.below(32)))) }
     if rng.chance(0.1) { twins.apply(:restart) }
   }
 

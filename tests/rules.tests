@@ -16,6 +16,7 @@ type Lab {
   running: List<Pool> = [],
   reported: Map<Int, Test> = Map(),
   verdicts: Map<Text, Verdict> = Map(),
+  withdrawn: Set<Text> = Set(),
 }
 
 fn Lab.new(limit: Int, confirms: Bool) -> Lab {
@@ -29,12 +30,34 @@ fn Lab.submit(edit self, class: Str, is_bad: Bool) {
   @is_bad[item] = is_bad
 }
 
+// Tries any item at all, or a name that hasn't been submitted.
+fn Lab.withdraw(edit self, pick: Int) {
+  item = "item {pick % (@is_bad.size + 1)}"
+  before = @planner.save()
+  if not @is_bad.has(item) {
+    expect @planner.withdraw(item) fails :unknown_item(named) and named == item
+  } else if @verdicts.has(item) {
+    expect @planner.withdraw(item) fails :already_decided(named) and named == item
+  } else if @running.first_where(pool => pool.items.has(item)) is some(pool) {
+    expect @planner.withdraw(item) fails :item_in_pool(number) and number == pool.number
+  } else {
+    @planner.withdraw(item)
+    if not @withdrawn.has(item) {
+      @withdrawn.add(item)
+      @check_progress()
+      return
+    }
+  }
+
+  expect @planner.save() == before
+}
+
 fn Lab.start_test(edit self) {
   pool = @planner.next_pool() else return
   expect 1 <= pool.items.size <= @limit and Set.of(pool.items).size == pool.items.size
   expect pool.number == @running.size + @reported.size
   for item in pool.items {
-    expect @is_bad.has(item) and not @verdicts.has(item)
+    expect @is_bad.has(item) and not @verdicts.has(item) and not @withdrawn.has(item)
     expect not @running.any(other => other.items.has(item))
   }
 
@@ -52,7 +75,7 @@ fn Lab.finish_test(edit self, pick: Int, lies: Bool = false) {
   verdicts = @planner.report(pool, outcome)
   expect @planner.verdicts_after(@verdicts.size) == verdicts
   for verdict in verdicts {
-    expect not @verdicts.has(verdict.item)
+    expect not @verdicts.has(verdict.item) and not @withdrawn.has(verdict.item)
     expect @has_lied or (verdict.finding == :bad) == @is_bad[verdict.item]
     expect is_shown_by(verdict, verdict.tests.map(number => @reported[number]))
     if @confirms and verdict.finding == :bad {
@@ -67,8 +90,9 @@ fn Lab.finish_test(edit self, pick: Int, lies: Bool = false) {
 
 fn Lab.check_progress(self) {
   expect @planner.unreported_pools() == @running
-  expect @planner.undecided_count() == @is_bad.size - @verdicts.size
-  expect @planner.undecided_items() == @submitted.filter(each => not @verdicts.has(each.item))
+  expect @planner.undecided_count() == @is_bad.size - @verdicts.size - @withdrawn.size
+  expect @planner.undecided_items()
+    == @submitted.filter(each => not @verdicts.has(each.item) and not @withdrawn.has(each.item))
 }
 
 fn is_shown_by(verdict: Verdict, tests: [Test]) -> Bool {
@@ -88,9 +112,14 @@ fn Lab.finish_everything(edit self) {
     @finish_test(0)
   }
 
-  expect @verdicts.size == @is_bad.size and @planner.verdicts_after(0) == @verdicts.values()
+  expect @verdicts.size == @is_bad.size - @withdrawn.size
+  expect @planner.verdicts_after(0) == @verdicts.values()
   for item, verdict in @verdicts { expect @planner.verdict(item) == verdict }
   for number, reported in @reported { expect @planner.reported(number) == reported }
+  for item in @withdrawn {
+    expect @planner.verdict(item) is none
+    expect @planner.submit(item, "red") fails :duplicate_item(_)
+  }
 }
 
 test "every choice of bad items among eight is found, at every limit" {
@@ -107,9 +136,36 @@ test "every choice of bad items among eight is found, at every limit" {
   }
 }
 
+test "withdrawing any one of six items, at any moment, leaves the others their right verdicts" {
+  confirms = each(false, true)
+  for bad_bits in 0..64 {
+    for calls in 0..12 {
+      var lab = Lab.new(6, confirms)
+      for at in 0..6 { lab.submit("code", is_bad: ((bad_bits >> at) & 1) == 1) }
+      for call in 0..calls {
+        if call % 2 == 0 { lab.start_test() } else { lab.finish_test(0) }
+      }
+
+      for pick in 0..6 {
+        var trial = copy lab
+        trial.withdraw(pick)
+        trial.finish_everything()
+      }
+    }
+  }
+}
+
 type Class = red | green | blue
 type SmallLimit = Int where 1 <= it <= 9
-type Step = submit(Class, Bool) | submit_five_good(Class) | start | finish(u8) | lie(u8) | restart
+
+type Step =
+  | submit(Class, Bool)
+  | submit_five_good(Class)
+  | start
+  | finish(u8)
+  | lie(u8)
+  | withdraw(u8)
+  | restart
 
 test "the rules hold for any order of calls" (limit: SmallLimit, steps: List<Step>) {
   var lab = Lab.new(limit, confirms: each(false, true))
@@ -121,8 +177,21 @@ test "the rules hold for any order of calls" (limit: SmallLimit, steps: List<Ste
       :start => lab.start_test()
       :finish(pick) => lab.finish_test(pick)
       :lie(pick) => lab.finish_test(pick, lies: true)
+      :withdraw(pick) => lab.withdraw(pick)
       :restart => lab.planner = Planner.restore(lab.planner.save())
     }
+  }
+
+  lab.finish_everything()
+}
+
+test "the rules hold with eight testers while recent items are withdrawn" (seed: u32) {
+  var rng = random.new(seed), lab = Lab.new(6, confirms: each(false, true))
+  for _ in 0..20 {
+    for _ in 0..rng.below(16) { lab.submit("class {rng.below(4)}", is_bad: rng.chance(0.15)) }
+    for _ in 0..rng.below(9 - lab.running.size) { lab.start_test() }
+    for _ in 0..rng.below(8) { lab.finish_test(rng.below(8)) }
+    for _ in 0..rng.below(4) { lab.withdraw(max(lab.submitted.size - rng.below(24), 0)) }
   }
 
   lab.finish_everything()
