@@ -1,7 +1,7 @@
 // Runs large queues through the built package, in the shapes that could make it slow.
 import random
 
-import pooling { Planner, Pool }
+import pooling { Planner, Pool, Tally }
 
 data WrongVerdicts { title: Text }
 
@@ -49,6 +49,32 @@ fn check(
   Console.print("{title}: {tests} tests of {items} items in {Clock.monotonic() - started}")
 }
 
+// Withdraws half of the items in a random order, either while all of them wait or once they're all
+// suspects. Exactly the others have to get verdicts.
+fn check_withdrawing(title: Str, items: Int, classes: Int, limit: Int, are_suspects: Bool = false) {
+  var planner = Planner.new(limit), names = List.filled_by(items, at => "item {at}")
+  for at, name in names { planner.submit(name, "class {at % classes}") }
+  if are_suspects {
+    planner.set_tally("class 0", Tally { good: items })
+    while planner.next_pool() is not none {}
+    for pool in planner.unreported_pools() { _ = planner.report(pool, :failed) }
+  }
+
+  var rng = random.new(1)
+  rng.shuffle(edit names)
+  kept = Set.of(names.split_off(items / 2))
+  started = Clock.monotonic()
+  for name in names { planner.withdraw(name) }
+  Console.print("{title}: withdrew {names.size} items in {Clock.monotonic() - started}")
+
+  restart(title, edit planner)
+  while planner.next_pool() is some(pool) { _ = planner.report(pool, :passed) }
+  verdicts = planner.verdicts_after(0)
+  if verdicts.size != kept.size or not verdicts.all(each => kept.has(each.item)) {
+    fail WrongVerdicts { title }
+  }
+}
+
 fn restart(title: Str, edit planner: Planner) {
   started = Clock.monotonic()
   saved = planner.save()
@@ -72,4 +98,8 @@ fn main() {
   check("many classes", items: 200_000, classes: 100_000, limit: 64, testers: 8, top_rate: 0.2)
   check("all at once", items: 200_000, classes: 10, limit: 64, testers: million, top_rate: 0.2)
   check("all bad", items: 200_000, classes: 1, limit: 64, testers: 8, top_rate: 1.0)
+  check_withdrawing("one line", items: million, classes: 1, limit: 64)
+  check_withdrawing("many lines", items: 200_000, classes: 100_000, limit: 64)
+  check_withdrawing("many splits", items: million, classes: 1, limit: 2, are_suspects: true)
+  check_withdrawing("one split", items: million, classes: 1, limit: million, are_suspects: true)
 }

@@ -1,6 +1,7 @@
 import random
 import unittest
 from concurrent.futures import ThreadPoolExecutor
+from contextlib import suppress
 from pathlib import Path
 
 from stet_pooling import Finding, InvalidArgument, Outcome, Planner, Pool, Refusal
@@ -52,6 +53,45 @@ class PlannerTest(unittest.TestCase):
         verdicts = planner.report(Pool(0, ["billing", "login", "search"]), Outcome.passed)
         self.assertEqual([verdict.item for verdict in verdicts], pool.items)
         self.assertRaises(Refusal.already_reported, planner.report, pool, Outcome.passed)
+
+    def test_an_item_can_be_withdrawn_and_each_refusal_has_its_own_name(self):
+        planner = Planner(2)
+        for item in "abcde":
+            planner.submit(item, "code")
+        planner.report(planner.next_pool(), Outcome.passed)
+        planner.next_pool()
+        self.assertRaisesRegex(Refusal.unknown_item, "z", planner.withdraw, "z")
+        self.assertRaisesRegex(Refusal.already_decided, "item a ", planner.withdraw, "a")
+        self.assertRaisesRegex(Refusal.item_in_pool, "pool 1", planner.withdraw, "c")
+        self.assertIsNone(planner.withdraw("e"))
+
+        planner = Planner.restore(planner.save())
+        self.assertIsNone(planner.withdraw("e"))
+        self.assertRaises(Refusal.duplicate_item, planner.submit, "e", "code")
+        self.assertEqual([each.item for each in planner.undecided_items()], ["c", "d"])
+
+    def test_items_can_be_withdrawn_while_other_threads_test(self):
+        items = [str(n) for n in range(10_000)]
+        bad = set(items[::15])
+        planner = Planner(16)
+        for item in items:
+            planner.submit(item, "code")
+
+        def withdraw_some():
+            withdrawn = []
+            for item in items[::3]:
+                with suppress(Refusal.already_decided, Refusal.item_in_pool):
+                    planner.withdraw(item)
+                    withdrawn.append(item)
+            return withdrawn
+
+        with ThreadPoolExecutor(5) as threads:
+            withdrawer = threads.submit(withdraw_some)
+            list(threads.map(lambda _: run_tests(planner, bad), range(4)))
+        run_tests(planner, bad)
+        verdicts, withdrawn = planner.verdicts_after(0), withdrawer.result()
+        self.assertCountEqual([verdict.item for verdict in verdicts] + withdrawn, items)
+        self.assertEqual({v.item for v in verdicts if v.finding == Finding.bad}, bad - set(withdrawn))
 
     def test_a_planner_carries_on_from_a_save(self):
         names = ["", "a\nb", "a\0b", '"', "\u00e9", "e\u0301"]
