@@ -20,6 +20,16 @@ fn busy_save() -> Save {
   Save.read(busy_planner().save()) else panic("a save can be read")
 }
 
+// Items a and g are withdrawn, which breaks up the first and the last of four splits.
+fn save_with_withdrawals() -> Save {
+  var planner = Planner.new(2)
+  for item in "a b c d e f g h".words() { planner.submit(item, "code") }
+  while planner.next_pool() is not none {}
+  for pool in planner.unreported_pools() { _ = planner.report(pool, :failed) }
+  for item in ["a", "g"] { planner.withdraw(item) }
+  Save.read(planner.save()) else panic("a save can be read")
+}
+
 type Forgery =
   | undecided_twice
   | decided_and_undecided
@@ -126,14 +136,14 @@ test "a forgery that breaks a rule is refused, though its checksum is right" {
 }
 
 // Checks the rules of a planner whose past is unknown, and then finishes its work.
-fn check_rules(take planner: Planner, limit: Int) {
+fn check_rules(take planner: Planner, record: Record) {
   earlier = planner.verdicts_after(0)
   names = earlier.map(verdict => verdict.item) + planner.undecided_items().map(each => each.item)
-  expect Set.of(names).size == names.size
+  expect Set.of(names).size == names.size and not names.any(name => record.withdrawn.has(name))
 
   while planner.next_pool() is not none {}
   while (planner.unreported_pools().first() else planner.next_pool()) is some(pool) {
-    expect 1 <= pool.items.size <= limit
+    expect 1 <= pool.items.size <= record.limit
     _ = planner.report(pool, if pool.number % 2 == 0 { :failed } else { :passed })
   }
 
@@ -152,14 +162,14 @@ fn check_rules(take planner: Planner, limit: Int) {
 }
 
 test "contents with any one byte forged are refused, or keep the rules" {
-  contents = bytes.encode(busy_save())
+  contents = bytes.encode(each(busy_save(), save_with_withdrawals()))
   for at in 0..contents.size {
     var changed = copy contents
     for byte in 0..256 {
       changed[at] = u8(byte)
       forged = envelope.wrap(changed)
       planner = Planner.restore(forged) catch :unreadable_save(_) { continue }
-      check_rules(planner, Save.read(forged)?.record.limit else panic("it was restored"))
+      check_rules(planner, Save.read(forged)?.record else panic("it was restored"))
     }
   }
 }

@@ -121,13 +121,16 @@ test "so it does through a long day with eight testers and many restarts" (seed:
   twins.finish_everything()
 }
 
+fn restore_from_hex(lines: [u8]) -> Planner {
+  Planner.restore(codec.from_hex(lines.utf8_lossy().replace("\n", "")) else panic("it's in hex"))
+}
+
 // The first version that could save wrote this. Never write it again, since users have saves like
 // it.
 const format_1: [u8] = embed "format_1.hex"
 
 test "a save in the first format is still read" {
-  saved = codec.from_hex(format_1.utf8_lossy().replace("\n", "")) else panic("it's in hex")
-  var planner = Planner.restore(saved)
+  var planner = restore_from_hex(format_1)
   expect planner.verdicts_after(0) == [
     Verdict { item: "a", finding: :good, tests: [1] },
     Verdict { item: "b", finding: :bad, tests: [0, 1] },
@@ -145,4 +148,17 @@ test "a save in the first format is still read" {
   for item in ["j", "k"] { planner.submit(item, "code") }
   expect planner.next_pool() == Pool { number: 6, items: ["g"] }
   expect planner.next_pool() == Pool { number: 7, items: ["i", "j"] }
+}
+
+// The first version that could withdraw wrote this, so never write it again either. Pools 0 to 2
+// failed, and then b and g were withdrawn, which broke up the first of the three splits.
+const with_withdrawals: [u8] = embed "with_withdrawals.hex"
+
+test "a save with withdrawals is still read" {
+  var planner = restore_from_hex(with_withdrawals)
+  expect planner.undecided_items().map(each => each.item).join(" ") == "a c d e f h"
+  for item in ["b", "g"] { expect planner.submit(item, "code") fails :duplicate_item(_) }
+  expect planner.next_pool() == Pool { number: 3, items: ["c"] }
+  expect planner.next_pool() == Pool { number: 4, items: ["e"] }
+  expect planner.next_pool() == Pool { number: 5, items: ["a", "h"] }
 }
