@@ -2,6 +2,7 @@
 //
 // Its claims hold between any two of its calls, so the planner can bring it into line with the
 // ledger one item at a time.
+import ./ledger { are_distinct }
 import ./queue { Queue, Ticket }
 import ./rates { Rates, Tally }
 
@@ -61,8 +62,26 @@ pub fn Backlog.enqueue(edit self, item: Str) {
     @is_queued(other) == (other == item or (old self).is_queued(other))
   }
 
+  // The queue has fewer items than a Map can hold.
+  proof pigeonhole(@queue.tickets.keys(), name => name, @tickets.keys())
   ticket = @tickets[item]
   @queue.add(ticket, @rates.of(ticket.class))
+}
+
+pub fn Backlog.enqueue_all(edit self, items: [Text]) {
+  proved require are_distinct(items)
+  proved require every item in items { @tickets.has(item) and not @is_queued(item) }
+  claim every other: Text {
+    @is_queued(other) == ((old self).is_queued(other) or items.has(other))
+  }
+
+  for at, item in items {
+    invariant every other: Text {
+      @is_queued(other) == ((old self).is_queued(other) or items[..at].has(other))
+    }
+
+    @enqueue(item)
+  }
 }
 
 pub fn Backlog.take_pool(edit self, limit: Int) -> List<Text> {
@@ -88,6 +107,11 @@ pub fn Backlog.settle(edit self, item: Str, is_bad: Bool) {
 // Drops an item from the queue, and learns nothing from it.
 pub fn Backlog.withdraw(edit self, item: Str) {
   proved require @is_queued(item)
+  claim @queue.tickets == (old @queue.tickets).without(item)
+  claim not @tickets.has(item) and @tickets.size == old @tickets.size - 1
+  claim every other: Text {
+    other == item or @tickets.get(other) == (old @tickets).get(other)
+  }
 
   @queue.remove(@tickets.swap_remove(item) else never)
 }

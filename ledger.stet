@@ -164,6 +164,29 @@ pub fn Ledger.admit(edit self, item: Str) fails Refusal {
 // those suspects, including the item itself.
 pub fn Ledger.withdraw(edit self, item: Str) -> List<Text> fails Refusal {
   proved require not @withdrawn.has(item)
+  claim if fails Refusal(reason) { (old self).refuses_withdrawal(item, reason) }
+  claim if fails { identical(self, old self) } else { (old self).allows_withdrawal(item) }
+  claim settles_nothing(old self, self) and @submitted_count() == (old self).submitted_count()
+  claim every number: Int {
+    @unreported_pool(number) == (old self).unreported_pool(number)
+  }
+
+  claim if (old self).honors_passes() { @honors_passes() }
+  claim if succeeds {
+    every name: Text {
+      @withdrawn.has(name) == (name == item or (old @withdrawn).has(name))
+        and @statuses.has(name) == (name != item and (old @statuses).has(name))
+        and @is_waiting(name)
+          == (name != item and ((old self).is_waiting(name) or result.has(name)))
+    }
+  }
+
+  claim if succeeds {
+    result == (old self).suspects_with(item)
+      and are_distinct(result)
+      and ((old self).is_waiting(item) or result.has(item))
+      and every name in result { (old @statuses).get(name) is some(:held(_)) }
+  }
 
   status = @statuses.get(item) else fail :unknown_item(item)
   if status is :decided(_) { fail :already_decided(item) }
@@ -214,6 +237,9 @@ pub fn Ledger.propose_waiting(edit self, items: [Text]) -> Pool {
   require 1 <= items.size <= @limit
   proved require @are_waiting(items) and are_distinct(items)
   claim @statuses.size == old @statuses.size
+  claim result.items == items and proposes(old self, self, result)
+  claim @unsplit_count() == 0 and (old self).unsplit_count() == 0
+  claim only_sets(old @statuses, @statuses, items, :held(result.number))
 
   number = @proposed
   set_all(edit @statuses, items, :held(number))
@@ -229,6 +255,15 @@ pub fn Ledger.propose_waiting(edit self, items: [Text]) -> Pool {
 // until that's reported.
 pub fn Ledger.propose_suspects(edit self, size: Size) -> Pool {
   require @next_suspects() is some(suspects) and (size == 1 or 1 <= size < suspects.size)
+  claim @statuses.size == old @statuses.size
+  claim result.items.size == size and proposes(old self, self, result)
+  claim @unsplit_count() == (old self).unsplit_count() - 1
+  claim (old self).next_suspects() is some(before)
+    and result.items + @other_half(result.number) == before
+  claim every item: Text {
+    @statuses.get(item) == (old @statuses).get(item)
+      or (@statuses.get(item) is some(:held(_)) and (old @statuses).get(item) is some(:held(_)))
+  }
 
   number = @proposed
   if @next_turn != number {
@@ -341,7 +376,7 @@ fn Ledger.close(edit self, number: Int, outcome: Outcome) -> Group {
     other == number or @tests.get(other) == (old @tests).get(other)
   }
 
-  claim not @groups.has(number)
+  claim not @groups.has(number) and @unsplit_count() == (old self).unsplit_count()
   claim every other: Int {
     other == number or @groups.get(other) == (old @groups).get(other)
   }
@@ -404,6 +439,7 @@ fn Ledger.suspect(edit self, items: [Text], evidence: [Int]) -> List<Verdict> {
 
   claim @verdicts == old @verdicts + result
   claim @numbered == old @numbered + if is_settled { 0 } else { 1 }
+  claim @unsplit_count() == (old self).unsplit_count() + if is_settled { 0 } else { 1 }
   claim is_settled or @groups[old @numbered].members == items
   claim every other: Int {
     other >= @proposed or @groups.get(other) == (old @groups).get(other)
@@ -436,22 +472,26 @@ fn set_all(edit statuses: Map<Text, Status>, items: [Text], status: Status) {
   spec were_waiting = every item in items { (old statuses).get(item) is some(:waiting) }
   spec were_held = every item in items { (old statuses).get(item) is some(:held(_)) }
   claim only_sets(old statuses, statuses, items, status)
+  claim if were_waiting or were_held { statuses.size == old statuses.size }
   claim if are_distinct(items) and were_waiting and status is :held(_) {
     count_waiting(statuses) == count_waiting(old statuses) - items.size
   }
 
-  claim if are_distinct(items) and were_held and status is :waiting {
-    count_waiting(statuses) == count_waiting(old statuses) + items.size
+  claim if are_distinct(items) and were_held {
+    count_waiting(statuses)
+      == count_waiting(old statuses) + if status is :waiting { items.size } else { 0 }
   }
 
   for at, item in items {
     invariant only_sets(old statuses, statuses, items[..at], status)
+    invariant if were_waiting or were_held { statuses.size == old statuses.size }
     invariant if are_distinct(items) and were_waiting and status is :held(_) {
       count_waiting(statuses) == count_waiting(old statuses) - at
     }
 
-    invariant if are_distinct(items) and were_held and status is :waiting {
-      count_waiting(statuses) == count_waiting(old statuses) + at
+    invariant if are_distinct(items) and were_held {
+      count_waiting(statuses)
+        == count_waiting(old statuses) + if status is :waiting { at } else { 0 }
     }
 
     statuses[item] = status
@@ -484,6 +524,32 @@ pub spec fn Ledger.other_half(self, number: Int) -> [Text] {
   if @groups.get(number) is some(group) { group.members[group.pool_size..] } else { [] }
 }
 
+// The suspects that are held with this item and aren't in a pool that's out.
+pub spec fn Ledger.suspects_with(self, item: Text) -> [Text] {
+  if @statuses.get(item) is some(:held(number)) { @other_half(number) } else { [] }
+}
+
+pub spec fn Ledger.was_submitted(self, item: Text) -> Bool {
+  @statuses.has(item) or @withdrawn.has(item)
+}
+
+// Whether this is a true reason to refuse to withdraw the item.
+pub spec fn Ledger.refuses_withdrawal(self, item: Text, reason: Refusal) -> Bool {
+  match reason {
+    :unknown_item(named) => named == item and not @was_submitted(item)
+    :already_decided(named) => named == item and @verdict(item) is not none
+    :item_in_pool(number) => @unreported_pool(number) is some(pool) and pool.items.has(item)
+    else => false
+  }
+}
+
+// Whether there's no such reason.
+pub spec fn Ledger.allows_withdrawal(self, item: Text) -> Bool {
+  @was_submitted(item) and @verdict(item) is none and every number: Int {
+    if @unreported_pool(number) is some(pool) { not pool.items.has(item) }
+  }
+}
+
 // The first reason that there is to refuse a report of this pool, if there's any.
 pub spec fn Ledger.refusal(self, tested: Pool) -> Refusal? {
   number = tested.number
@@ -498,6 +564,15 @@ pub spec fn Ledger.refusal(self, tested: Pool) -> Refusal? {
   } else {
     :unknown_pool(number)
   }
+}
+
+// Whether this pool is now out, and the others that are out are as they were.
+spec fn proposes(before: Ledger, after: Ledger, pool: Pool) -> Bool {
+  before.unreported_pool(pool.number) is none
+    and after.unreported_pool(pool.number) == pool
+    and every other: Int {
+      other == pool.number or after.unreported_pool(other) == before.unreported_pool(other)
+    }
 }
 
 // Whether this pool has become a test with this outcome, and all other pools and tests are as they
@@ -634,7 +709,8 @@ pub spec fn settles_nothing(before: Ledger, after: Ledger) -> Bool {
     and every item: Text { after.verdict(item) == before.verdict(item) }
 }
 
-// With no item waiting, no suspects to split and no pool to report, every item has its verdict.
+// With no item waiting, no suspects to split and no pool to report, every item has its verdict or
+// was withdrawn.
 pub proof fn Ledger.is_done_when_idle(self) {
   claim if @waiting == 0 {
     every item: Text { not @is_waiting(item) }

@@ -338,6 +338,16 @@ pub proof fn Ledger.has_valid_record(self, record: Record, undecided: [Text]) {
   claim record.is_valid(@statuses, undecided)
 
   prove record.pools_are_valid()
+  prove every item in undecided { @statuses.get(item) is some(:waiting | :held(_)) }
+  prove every number, group in record.groups { holds(@statuses, number, group.members) }
+  prove every at, verdict in record.verdicts { @statuses.get(verdict.item) == Status.decided(at) }
+  prove every item, status in @statuses { status is :decided(_) or undecided.has(item) }
+  prove every item, status in @statuses {
+    if status is :held(number) {
+      record.groups.get(number) is some(group) and group.members.has(item)
+    }
+  }
+
   prove record.is_placed_by(@statuses, undecided)
   prove record.honors_passes(@statuses)
   prove every _, group in record.groups {

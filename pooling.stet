@@ -39,7 +39,7 @@ pub type Planner { ledger: Ledger, backlog: Backlog = Backlog.new() }
   // A pass clears every item in its pool.
   claim @ledger.honors_passes()
 
-  // No item is ever dropped, and no verdict or reported test is ever changed.
+  // No name is ever forgotten, and no verdict or reported test is ever changed.
   claim every pub method {
     @limit() == (old self).limit()
       and @confirms() == (old self).confirms()
@@ -57,17 +57,30 @@ pub type Planner { ledger: Ledger, backlog: Backlog = Backlog.new() }
   // A verdict's place in the list never changes.
   claim every pub method { @all_verdicts().starts_with((old self).all_verdicts()) }
 
+  // A withdrawal is never undone, and no other call makes one.
+  claim every pub method {
+    every item: Text {
+      if (old self).is_withdrawn(item) { @is_withdrawn(item) }
+    }
+  }
+
+  claim every pub method except [withdraw] {
+    every item: Text { @is_withdrawn(item) == (old self).is_withdrawn(item) }
+  }
+
   // Only a verdict, or a tally that's set by hand, changes what has been learned.
   claim every pub method except [set_tally] {
-    @undecided_count() < (old self).undecided_count()
+    (@undecided_count() < (old self).undecided_count()
+        and @all_verdicts().size > (old self).all_verdicts().size)
       or every class: Text { @tallies().get(class) == (old self).tallies().get(class) }
   }
 
-  // An item keeps its class and its place in the order of arrival until it has its verdict.
+  // An item keeps its class and its place in the order of arrival until it has its verdict or is
+  // withdrawn.
   claim every pub method {
     every item: Text {
       if (old self).ticket(item) is some(ticket) {
-        @verdict(item) is not none or @ticket(item) == ticket
+        @verdict(item) is not none or @is_withdrawn(item) or @ticket(item) == ticket
       }
     }
   }
@@ -115,9 +128,36 @@ export fn Planner.submit(edit self, item: Str, class: Str) fails Refusal {
 // name stays taken, and withdrawing it again changes nothing. A suspect may have been the bad one,
 // so any that were held with it go back to their places in the queue.
 export fn Planner.withdraw(edit self, item: Str) fails Refusal {
+  claim never panics
+  claim if fails Refusal(reason) { (old @ledger).refuses_withdrawal(item, reason) }
+  claim if succeeds {
+    (old @ledger).allows_withdrawal(item) and @is_withdrawn(item)
+  }
+
+  claim if fails or (old self).is_withdrawn(item) { identical(self, old self) }
+  claim ledger.settles_nothing(old @ledger, @ledger) and identical(@tallies(), (old self).tallies())
+  claim every number: Int { @unreported(number) == (old self).unreported(number) }
+  claim every other: Text { @has(other) == (old self).has(other) }
+  claim every other: Text {
+    other == item or @is_withdrawn(other) == (old self).is_withdrawn(other)
+  }
+
+  claim if succeeds and not (old self).is_withdrawn(item) {
+    @undecided_count() == (old self).undecided_count() - 1
+  }
+
+  // Those that waited still do, and they're joined by just the suspects that were held with it.
+  claim if succeeds {
+    every other: Text {
+      other == item
+        or @is_waiting(other)
+          == ((old self).is_waiting(other) or (old @ledger).suspects_with(item).has(other))
+    }
+  }
+
   if @ledger.withdrawn.has(item) { return }
 
-  for suspect in @ledger.withdraw(item) { @backlog.enqueue(suspect) }
+  @backlog.enqueue_all(@ledger.withdraw(item))
   @backlog.withdraw(item)
 }
 
@@ -132,7 +172,7 @@ export fn Planner.next_pool(edit self) -> Pool? {
   claim if result is some(pool) {
     1 <= pool.items.size <= @limit()
       and ledger.are_distinct(pool.items)
-      and (every item in pool.items { @has(item) and @verdict(item) is none })
+      and (every item in pool.items { @is_undecided(item) })
       and (old self).unreported(pool.number) is none
       and @unreported(pool.number) == pool
   }
@@ -162,15 +202,14 @@ export fn Planner.next_pool(edit self) -> Pool? {
     }
   }
 
-  // It doesn't stop until every item has its verdict, unless it's waiting for a report.
+  // It doesn't stop until every item has its verdict or is withdrawn, unless it's waiting for a
+  // report.
   claim if result is none {
     every item: Text { not @is_waiting(item) }
   }
 
   claim if result is none and (every number: Int { @unreported(number) is none }) {
-    every item: Text {
-      if @has(item) { @verdict(item) is not none }
-    }
+    every item: Text { not @is_undecided(item) }
   }
 
   if @ledger.next_suspects() is some(suspects) {
@@ -234,15 +273,7 @@ export fn Planner.report(edit self, pool: Pool, outcome: Outcome) -> List<Verdic
     @backlog.settle(verdict.item, is_bad: verdict.finding == :bad)
   }
 
-  for at, item in progress.returned {
-    invariant every other: Text {
-      @backlog.is_queued(other)
-        == ((old @backlog).is_queued(other) or progress.returned[..at].has(other))
-    }
-
-    @backlog.enqueue(item)
-  }
-
+  @backlog.enqueue_all(progress.returned)
   progress.verdicts
 }
 
@@ -261,7 +292,7 @@ export fn Planner.unreported_pools(self) -> List<Pool> {
 // The number of submitted items that have no verdict yet, and haven't been withdrawn.
 export fn Planner.undecided_count(self) -> Size {
   claim never panics
-  claim (result == 0) == every item: Text { not @has(item) or @verdict(item) is not none }
+  claim (result == 0) == every item: Text { not @is_undecided(item) }
 
   @backlog.tickets.size
 }
@@ -270,9 +301,9 @@ export fn Planner.undecided_count(self) -> Size {
 // pool or a suspect. It leaves out those that were withdrawn.
 export fn Planner.undecided_items(self) -> List<Submission> {
   claim never panics
-  claim every found in result { @has(found.item) and @verdict(found.item) is none }
+  claim every found in result { @is_undecided(found.item) }
   claim every item: Text {
-    if @has(item) and @verdict(item) is none {
+    if @is_undecided(item) {
       any found in result { found.item == item }
     }
   }
@@ -409,13 +440,18 @@ fn planner_from(take contents: Save) -> Planner? {
 
 pub spec fn Planner.limit(self) -> Int { @ledger.limit }
 pub spec fn Planner.confirms(self) -> Bool { @ledger.confirms }
-pub spec fn Planner.has(self, item: Text) -> Bool { @ledger.statuses.has(item) }
+pub spec fn Planner.has(self, item: Text) -> Bool { @ledger.was_submitted(item) }
+pub spec fn Planner.is_withdrawn(self, item: Text) -> Bool { @ledger.withdrawn.has(item) }
 pub spec fn Planner.all_verdicts(self) -> [Verdict] { @ledger.verdicts }
 spec fn Planner.ticket(self, item: Text) -> Ticket? { @backlog.tickets.get(item) }
 spec fn Planner.arrival(self, item: Text) -> Int { @backlog.arrival(item) }
 pub spec fn Planner.is_waiting(self, item: Text) -> Bool { @ledger.is_waiting(item) }
 pub spec fn Planner.unreported(self, number: Int) -> Pool? { @ledger.unreported_pool(number) }
 pub spec fn Planner.unsplit_count(self) -> Int { @ledger.unsplit_count() }
+
+pub spec fn Planner.is_undecided(self, item: Text) -> Bool {
+  @has(item) and not @is_withdrawn(item) and @verdict(item) is none
+}
 
 pub spec fn Planner.largest_next_pool(self) -> Int {
   suspects = @ledger.next_suspects() else return @limit()

@@ -15,7 +15,11 @@ spec fn is_truthful(planner: Planner, bad: Set<Text>) -> Bool {
   }
 }
 
-// These six laws hold for any planner, whatever calls were made on it and in whatever order.
+spec fn was_proposed(planner: Planner, number: Int) -> Bool {
+  planner.reported(number) is not none or planner.unreported(number) is not none
+}
+
+// These eight laws hold for any planner, whatever calls were made on it and in whatever order.
 
 // A verdict only rests on the tests that it names, even if all the others lied.
 pub proof fn the_named_tests_are_enough(planner: Planner, bad: Set<Text>, item: Text) {
@@ -65,13 +69,34 @@ pub proof fn no_item_is_in_two_pools_at_once(planner: Planner, one: Int, other: 
   }
 }
 
-// Each submitted item is named once, either by a verdict or as undecided, and nothing else is.
+// A withdrawal is never undone, and a pool is out once it's proposed, so this covers all that
+// follow.
+pub proof fn a_withdrawn_item_has_no_pool_and_no_verdict(
+  planner: Planner,
+  item: Text,
+  number: Int,
+) {
+  claim if planner.is_withdrawn(item) {
+    planner.verdict(item) is none
+      and if planner.unreported(number) is some(pool) { not pool.items.has(item) }
+  }
+}
+
+pub proof fn pools_are_numbered_with_no_gaps(planner: Planner, number: Int) {
+  claim if was_proposed(planner, number) {
+    number == 0 or (number > 0 and was_proposed(planner, number - 1))
+  }
+}
+
+// Each submitted item that isn't withdrawn is named once, either by a verdict or as undecided, and
+// nothing else is.
 pub proof fn the_two_lists_name_each_item_once(planner: Planner, item: Text) {
   spec verdicts = planner.verdicts_after(0)
   spec undecided = planner.undecided_items()
   spec is_judged = any verdict in verdicts { verdict.item == item }
   spec is_undecided = any found in undecided { found.item == item }
-  claim planner.has(item) == (is_judged or is_undecided) and not (is_judged and is_undecided)
+  claim (planner.has(item) and not planner.is_withdrawn(item)) == (is_judged or is_undecided)
+  claim not (is_judged and is_undecided)
   claim every i in 0..verdicts.size {
     every j in 0..i { verdicts[i].item != verdicts[j].item }
   }
@@ -118,6 +143,7 @@ pub fn test_everything(
     }
 
     invariant every name: Text { planner.has(name) == items[..at].has(name) }
+    invariant every name: Text { not planner.is_withdrawn(name) }
     invariant planner.unsplit_count() == 0
 
     planner.submit(item, classes[at]) catch _ { continue }
@@ -127,6 +153,7 @@ pub fn test_everything(
     invariant is_truthful(planner, bad)
     invariant every number: Int { planner.unreported(number) is none }
     invariant every item: Text { planner.has(item) == items.has(item) }
+    invariant every item: Text { not planner.is_withdrawn(item) }
     invariant planner.unsplit_count() <= 1
 
     // Each test settles an item, or else makes the next pool smaller.

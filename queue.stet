@@ -38,6 +38,8 @@ pub type Queue {
     }
   }
 
+  claim @lines.values().sum(line => line.items.size) == @tickets.size()
+
   // No two tickets arrived together, so one front can't take another's place in a ranking.
   claim every item: Text {
     every other: Text {
@@ -59,16 +61,19 @@ pub fn Queue.new() -> Queue {
 }
 
 pub fn Queue.add(edit self, ticket: Ticket, class_risk: F64) {
+  // A SortedMap panics beyond this size.
+  proved require @tickets.size() < 1 << 48
   proved require not @tickets.has(ticket.item)
   proved require every item: Text { @tickets.get(item)?.arrival != ticket.arrival }
   claim never panics
   claim @tickets == (old @tickets).with_entry(ticket.item, ticket)
   claim has_new_risk(old self, self, ticket.class, class_risk)
 
+  proof @fronts_have_tickets()
   edit line = @lines.get_or_insert(ticket.class, Line { risk: class_risk })
   if line.rank() is some(rank) { @fronts.remove(ticket.class, rank) }
   line.risk = class_risk
-  _ = line.items.put(ticket.arrival, ticket.item)
+  line.add(ticket)
   @fronts.add(ticket.class, line.rank() else never)
   @tickets = proof_only(@tickets.with_entry(ticket.item, ticket))
 }
@@ -143,15 +148,53 @@ fn Queue.take_out(edit self, class: Str, arrival: Int) -> Text {
   claim (old @tickets).get(result) == Ticket { item: result, class, arrival }
   claim @tickets == (old @tickets).without(result) and keeps_risks(old self, self)
 
+  proof @fronts_have_tickets()
   edit line = @lines[class]
   @fronts.remove(class, line.rank() else never)
-  item = line.items.remove(arrival) else never
+  item = line.remove(arrival)
+  prove if line.rank() is some(rank) {
+    line.items.get(rank.1) is some(next)
+      and @tickets.get(next) == Ticket { item: next, class, arrival: rank.1 }
+  }
+
   if line.rank() is some(rank) { @fronts.add(class, rank) } else { _ = @lines.swap_remove(class) }
   @tickets = proof_only(@tickets.without(item))
   item
 }
 
-fn Line.rank(self) -> Rank? { (@risk.bits(), (try @items.first()).key) }
+fn Line.rank(self) -> Rank? {
+  claim if result is some(rank) {
+    @items.has(rank.1) and every arrival: Int { not @items.has(arrival) or rank.1 <= arrival }
+  } else {
+    @items.is_empty() and every arrival: Int { not @items.has(arrival) }
+  }
+
+  (@risk.bits(), (try @items.first()).key)
+}
+
+fn Line.add(edit self, ticket: Ticket) {
+  require @items.size < 1 << 48
+  proved require not @items.has(ticket.arrival)
+  claim never panics
+  claim @items.size == old @items.size + 1 and @items.get(ticket.arrival) == ticket.item
+  claim every other: Int {
+    other == ticket.arrival or @items.get(other) == (old @items).get(other)
+  }
+
+  _ = @items.put(ticket.arrival, ticket.item)
+}
+
+fn Line.remove(edit self, arrival: Int) -> Text {
+  proved require @items.has(arrival)
+  claim never panics
+  claim (old @items).get(arrival) == result
+  claim @items.size == old @items.size - 1 and not @items.has(arrival)
+  claim every other: Int {
+    other == arrival or @items.get(other) == (old @items).get(other)
+  }
+
+  @items.remove(arrival) else never
+}
 
 // The claims above are written in these terms.
 
@@ -210,6 +253,16 @@ proof fn Queue.fronts_are_oldest(self) {
   claim every item: Text {
     if @tickets.get(item) is some(ticket) {
       @fronts.ranks.get(ticket.class) is some(rank) and rank.1 <= ticket.arrival
+    }
+  }
+}
+
+proof fn Queue.fronts_have_tickets(self) {
+  claim every class: Text {
+    if @fronts.ranks.get(class) is some(rank) {
+      @lines.get(class) is some(line)
+        and line.items.get(rank.1) is some(item)
+        and @tickets.get(item) == Ticket { item, class, arrival: rank.1 }
     }
   }
 }
