@@ -172,6 +172,7 @@ pub fn Ledger.withdraw(edit self, item: Str) -> List<Text> fails Refusal {
   }
 
   claim if (old self).honors_passes() { @honors_passes() }
+  claim @unsplit_count() <= (old self).unsplit_count()
   claim if succeeds {
     every name: Text {
       @withdrawn.has(name) == (name == item or (old @withdrawn).has(name))

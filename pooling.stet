@@ -137,6 +137,7 @@ export fn Planner.withdraw(edit self, item: Str) fails Refusal {
   claim if fails or (old self).is_withdrawn(item) { identical(self, old self) }
   claim ledger.settles_nothing(old @ledger, @ledger) and identical(@tallies(), (old self).tallies())
   claim every number: Int { @unreported(number) == (old self).unreported(number) }
+  claim @unsplit_count() <= (old self).unsplit_count()
   claim every other: Text { @has(other) == (old self).has(other) }
   claim every other: Text {
     other == item or @is_withdrawn(other) == (old self).is_withdrawn(other)

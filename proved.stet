@@ -120,20 +120,25 @@ pub fn a_damaged_save_is_refused(planner: Planner, damaged: [u8]) -> Planner {
   Planner.restore(damaged)
 }
 
+// The names that someone tries to withdraw before they take a pool, and then while it's out.
+pub data Withdrawals { before: List<Text>, during: List<Text> }
+
 // Someone who submits items, and truthfully tests each pool in turn, ends with the right verdict
-// for every one, with confirming on or off.
+// for every one that they don't withdraw along the way, with confirming on or off.
 pub fn test_everything(
   items: [Text],
   classes: [Text],
   bad: Set<Text>,
   limit: PoolLimit,
   confirms: Bool,
+  withdrawals: [Withdrawals],
 ) -> Planner {
   require classes.size == items.size
   claim never panics
   claim terminates
   claim succeeds and every item in items {
-    result.verdict(item) is some(verdict) and (verdict.finding == :bad) == bad.has(item)
+    (result.is_withdrawn(item) and is_named_in(withdrawals, item))
+      or (result.verdict(item) is some(verdict) and (verdict.finding == :bad) == bad.has(item))
   }
 
   var planner = Planner.new(limit, confirm_last_suspect: confirms)
@@ -149,11 +154,30 @@ pub fn test_everything(
     planner.submit(item, classes[at]) catch _ { continue }
   }
 
+  for turn in withdrawals {
+    invariant is_truthful(planner, bad)
+    invariant every number: Int { planner.unreported(number) is none }
+    invariant every item: Text { planner.has(item) == items.has(item) }
+    invariant every item: Text {
+      not planner.is_withdrawn(item) or is_named_in(withdrawals, item)
+    }
+
+    invariant planner.unsplit_count() <= 1
+
+    withdraw_any(edit planner, turn.before)
+    pool = planner.next_pool() else continue
+    withdraw_any(edit planner, turn.during)
+    _ = planner.report(pool, if pool.items.any(item => bad.has(item)) { :failed } else { :passed })
+  }
+
   loop {
     invariant is_truthful(planner, bad)
     invariant every number: Int { planner.unreported(number) is none }
     invariant every item: Text { planner.has(item) == items.has(item) }
-    invariant every item: Text { not planner.is_withdrawn(item) }
+    invariant every item: Text {
+      not planner.is_withdrawn(item) or is_named_in(withdrawals, item)
+    }
+
     invariant planner.unsplit_count() <= 1
 
     // Each test settles an item, or else makes the next pool smaller.
@@ -180,12 +204,40 @@ pub fn test_everything(
   }
 
   prove every item in items {
-    planner.verdict(item) is some(verdict) and (verdict.finding == :bad) == bad.has(item)
+    planner.is_withdrawn(item)
+      or (planner.verdict(item) is some(verdict) and (verdict.finding == :bad) == bad.has(item))
   } by {
     truthful_tests_give_true_verdicts(planner, bad, item)
   }
 
   planner
+}
+
+// Withdraws each of these items that can be.
+fn withdraw_any(edit planner: Planner, items: [Text]) {
+  claim never panics
+  claim terminates
+  claim only_withdraws(old planner, planner, items)
+
+  for item in items {
+    invariant only_withdraws(old planner, planner, items)
+
+    planner.withdraw(item) catch _ { continue }
+  }
+}
+
+spec fn only_withdraws(before: Planner, after: Planner, items: [Text]) -> Bool {
+  after.unsplit_count() <= before.unsplit_count()
+    and (every number: Int { after.reported(number) == before.reported(number) })
+    and (every number: Int { after.unreported(number) == before.unreported(number) })
+    and (every item: Text { after.has(item) == before.has(item) })
+    and every item: Text {
+      after.is_withdrawn(item) == before.is_withdrawn(item) or items.has(item)
+    }
+}
+
+spec fn is_named_in(withdrawals: [Withdrawals], item: Text) -> Bool {
+  any turn in withdrawals { turn.before.has(item) or turn.during.has(item) }
 }
 
 spec fn undecided(planner: Planner, items: [Text]) -> Int {
