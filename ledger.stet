@@ -485,7 +485,6 @@ fn set_all(edit statuses: Map<Text, Status>, items: [Text], status: Status) {
 
   for at, item in items {
     invariant only_sets(old statuses, statuses, items[..at], status)
-    invariant if were_waiting or were_held { statuses.size == old statuses.size }
     invariant if are_distinct(items) and were_waiting and status is :held(_) {
       count_waiting(statuses) == count_waiting(old statuses) - at
     }

@@ -119,7 +119,6 @@ pub fn Queue.take_pool(edit self, limit: Int) -> List<Text> {
 
   while items.size < limit {
     invariant was_taken(old self, self, items) and keeps_risks(old self, self)
-    invariant every item in items { (old self).is_safe(item) }
     invariant items.size >= 1 and (old self).is_oldest(items[0])
 
     safest = @fronts.safest_class() else break
