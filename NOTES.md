@@ -24,5 +24,3 @@
 ## Other rules that a user would notice
 - While a class's count of bad verdicts is 32 or more, each new verdict first halves both of its counts. That goes for a tally that was set by hand too.
 - The same happens when its count of good verdicts is the largest Int, which only a tally set by hand can reach.
-- A suspect in the untested half of a split isn't in a pool that's out, so it can be withdrawn while the first half is being tested.
-- When a withdrawal breaks up one group of suspects, the other splits and confirmations keep their order.

@@ -30,28 +30,36 @@ demo/main.stet is a longer example, of a merge queue. For Python, `stet build --
 | Call | What it does |
 |-|-|
 | `Planner.new(max_pool_size, confirm_last_suspect)` | Makes a planner. The size has to be at least 1. Confirming is off unless you pass `confirm_last_suspect: true`. |
-| `submit(item, class)` | Queues an item. It refuses a name that it has seen, so give a mended item a new one. |
+| `submit(item, class)` | Queues an item. It refuses a name that it has seen, even one that was withdrawn, so give a mended item a new one. |
+| `withdraw(item)` | Drops an item that's waiting or a suspect. It refuses a name that was never submitted (`unknown_item`), an item that has its verdict (`already_decided`), and one in a pool that's out (`item_in_pool`, with that pool's number). |
 | `next_pool()` | Proposes a pool. Call it again to test several at once. It returns none if there's nothing to test until you report or submit more. |
 | `report(pool, outcome)` | Records a pool as `:passed` or `:failed`, in any order, and returns the verdicts that this settles. Pass back the pool that you were given, or a `Pool` that you've rebuilt from its number and items. It refuses, in this order, a number that wasn't proposed (`unknown_pool`), items that aren't exactly that pool's, each once (`wrong_items`), and a pool that was already reported (`already_reported`). The items can be in any order, and verdicts and recorded tests keep the one that was proposed. |
 | `verdict(item)` | Returns an item's verdict, if it has one. |
 | `reported(number)` | Returns the items and outcome of a pool, such as one that a verdict names. |
 | `unreported_pools()` | Lists the pools that are still out. If a test was lost or unclear, run that pool again. |
-| `undecided_count()` | Counts the items that have no verdict yet. |
-| `undecided_items()` | Lists each item that has no verdict, with its class, in the order submitted. |
+| `undecided_count()` | Counts the items that have no verdict yet, and aren't withdrawn. |
+| `undecided_items()` | Lists those items, with their classes, in the order submitted. |
 | `verdicts_after(count)` | Lists the verdicts after the first `count`, in the order that reports returned them. Its time depends only on how many it returns. |
 | `rate(class)` | Estimates the chance that an item of the class is bad. |
 | `tallies()`, `set_tally(class, tally)` | Get and set the counts behind the rates, to carry them over to a new planner or to start from what you know. |
 | `save()` | Returns all that the planner knows, as bytes for you to store. |
 | `Planner.restore(saved)` | Makes a planner that carries on from a save. It refuses bytes that it can't read as one (`unreadable_save`, with their size). |
 
-A planner lives in memory. It keeps every verdict, and the items of every reported pool, until you drop it. A million items take about 3 seconds and 400 to 650 MB, with names of up to 40 characters. Pools of thousands that fail again and again can take gigabytes, which a lower size limit prevents.
+A planner lives in memory. It keeps every verdict, every withdrawn name, and the items of every reported pool, until you drop it. A million items take about 3 seconds and 350 to 650 MB, with names of up to 40 characters. Pools of thousands that fail again and again can take gigabytes, which a lower size limit prevents.
+
+## Withdrawing
+A withdrawn item is in no later pool, never gets a verdict, counts for nothing in its class, and is in neither list. Its name stays taken. Withdrawing it again changes nothing, so it's safe to retry. If its pool is out, try again after you report that, unless the report gives it a verdict.
+
+A suspect is an item of a failed pool that's still held for a split or a confirmation. That includes the untested half of a split, while the first half is out. A suspect that you withdraw may have been the bad one, so any that were held with it go back to their old places in the queue, at once and with no verdict. A pool that's out stays as it is, and the other splits and confirmations keep their order.
+
+Withdrawing half of a million items takes about 2 seconds, whether they're waiting or suspects. Refusing an item in the first half of a split takes time in proportion to the other half, which is 2 ms if that has 500,000 items.
 
 ## Saving and restarting
-A save can be restored in any process, from any language, as often as you like, and later versions will read it too. The restored planner answers every call as the saved one would have, so a pool that was out can still be reported. Saving changes nothing, and the same calls give the same bytes.
+A save can be restored in any process, from any language, as often as you like, and later versions will read it too. Versions from before `withdraw` refuse this one's saves, even those with no withdrawals. The restored planner answers every call as the saved one would have, so a pool that was out can still be reported. Saving changes nothing, and the same calls give the same bytes.
 
 To miss no verdict, wherever your program stops, store a count of the verdicts that you've dealt with, and keep to this order. On a restart, restore the latest save, read the count, and begin at step 3.
-1. Submit new items, report results and take pools. Don't start those tests yet, or act on the verdicts that `report` returns.
-2. Store `save()`, so that it replaces the last one all at once, as by writing a new file, syncing it and renaming it. Only then treat those items and results as received.
+1. Submit and withdraw items, report results and take pools. Don't start those tests yet, or act on the verdicts that `report` returns.
+2. Store `save()`, so that it replaces the last one all at once, as by writing a new file, syncing it and renaming it. Only then treat those items, withdrawals and results as received.
 3. Start a test for each of `unreported_pools()` that has none running.
 4. For each of `verdicts_after(count)`, act on it, and then add one to the count and store that. Go back to step 1.
 
@@ -68,7 +76,7 @@ A restored planner knows nothing that happened after its save. So if you start a
 | 40 characters | all waiting | 50 MB | 0.4 s | 1.3 s |
 | 40 characters | all decided | 135 MB | 0.9 s | 0.6 s |
 
-**Damage.** `restore` refuses bytes that are empty, cut short, added to, changed in any one byte, not a save, or in a format that this version doesn't know. It can't spot a careful forgery, since anyone can work out the checksum. A forgery that it accepts still keeps a planner's rules, but may hold tests that you never ran, so keep saves where only you can write. Whatever the bytes, restoring takes time and memory in proportion to their size. The saves above take 5 to 22 times their size in memory, and the most that was measured is about 90 times, for names of three characters that each have their own class.
+**Damage.** `restore` refuses bytes that are empty, cut short, added to, changed in any one byte, not a save, or in a format that this version doesn't know. It can't spot a careful forgery, since anyone can work out the checksum. A forgery that it accepts still keeps a planner's rules, but may hold tests that you never ran, so keep saves where only you can write. Whatever the bytes, restoring takes time and memory in proportion to their size. The saves above take 5 to 22 times their size in memory, and the most that was measured is about 80 times, for names of three characters that each have their own class.
 
 ## How it chooses
 - **Rates.** A new class starts at 10% bad. Each verdict moves its class's rate, and old verdicts fade. A class learns nothing from the others, so use a few broad classes, or set a tally for each, and don't give each item a class of its own. 20,000 items that were 60% bad, each of its own class, took about 41,000 tests, which is twice as many as not pooling.
@@ -94,21 +102,24 @@ These hold for any order of calls, with any number of pools out at once, and wit
 - With confirming on, an item is called bad only by a test in which it failed alone, whether or not the tests are truthful.
 - An item that's tested alone gets its verdict from that report, and the verdict names only that pool.
 - `report` returns each verdict once, and a verdict never changes.
-- `verdicts_after` gives the verdicts past your count, in the order that reports returned them, and a verdict's place never changes. `undecided_items` gives the other items, with their classes, in the order submitted. Together they name every submitted item exactly once.
-- Every save can be restored by the version that wrote it. The restored planner has the same limit, confirming, tallies, verdicts, reported pools, pools that are out, splits, confirmations and numbering, and the same undecided items, with the same classes and in the same order. That it then picks the same pools is only tested.
+- `verdicts_after` gives the verdicts past your count, in the order that reports returned them, and a verdict's place never changes. `undecided_items` gives the other items that aren't withdrawn, with their classes, in the order submitted. Together they name every item that's submitted and not withdrawn exactly once, and no other.
+- A withdrawn item is in no later pool and never gets a verdict. It stays withdrawn, its name stays taken, and withdrawing it again changes nothing.
+- A withdrawal drops just that item, and changes no tally, verdict, reported pool or pool that's out. The others keep their classes and their order. Those that waited still do, and just the suspects that were held with it join them.
+- Pools are numbered from 0 with no gaps.
+- Every save can be restored by the version that wrote it. The restored planner has the same limit, confirming, tallies, verdicts, withdrawn names, reported pools, pools that are out, splits, confirmations and numbering, and the same undecided items, with the same classes and in the same order. That it then picks the same pools is only tested.
 - `restore` refuses a save that's cut short, added to at the end or changed in any one byte. Whatever the bytes, it checks them on every call, and either refuses them or gives a planner for which this whole list holds, taking the tests in the save as ones that you reported.
-- The queue holds exactly the items that wait, once each, and `next_pool` doesn't return none while one does. If it returns none and every pool has been reported, every item has its verdict.
+- The queue holds exactly the items that wait, once each, and `next_pool` doesn't return none while one does. If it returns none and every pool has been reported, every item that isn't withdrawn has its verdict.
 - The two halves of a split hold all of its suspects. When a half fails, the items of the other half wait again, with no verdict.
 - No pool is empty or exceeds the size limit, and pools that are out together share no item.
 - A new pool starts with the waiting item that was submitted first, even if that one came back from a split.
 - A new pool of two or more items has none whose class's `rate` is 38.2% or more.
-- `unreported_pools` lists the pools that are out and no others, and `undecided_count` is the number of items with no verdict.
+- `unreported_pools` lists the pools that are out and no others, and `undecided_count` is the number of items with no verdict that aren't withdrawn.
 - A new planner has no counts, and only `set_tally` or a `report` that gives a verdict changes them.
 - `set_tally` replaces one class's counts, and touches no other class's counts, and no pool or verdict.
 - Counting a verdict adds one to its class's good or bad count, after halving both if there are 32 bad ones or more, or if the good count can't grow. That `report` counts each verdict once, in the right class and as the right kind, is only tested.
-- `submit` and `report` refuse only what the table says, and give the right reason. A refused call changes nothing.
+- `submit`, `withdraw` and `report` refuse only what the table says, and give the right reason. A refused call changes nothing.
 
-It's also proved that if you submit items and then truthfully test each pool in turn, the tests come to an end with the right verdict for every item, with confirming on or off (proved.stet). That they also come to an end with several pools out at once is only tested.
+It's also proved that if you submit items and then truthfully test each pool in turn, the tests come to an end with the right verdict for every item that you don't withdraw along the way, with confirming on or off (proved.stet). That they also come to an end with several pools out at once is only tested.
 
 The proofs assume that memory doesn't run out, and that the toolchain's collections keep their own claims. They stop at the Stet calls, and don't cover the code that passes values to and from other languages.
 
@@ -116,7 +127,7 @@ The proofs assume that memory doesn't run out, and that the toolchain's collecti
 A size limit has to be at least 1, and a count at least 0. Their types check that when you make one, and Python raises `InvalidArgument`.
 
 ## What's only tested
-- **The choices.** That's the rate that a class's counts give, which items follow the first into a pool and how many, where a split is cut, and the turn that each split or confirmation takes. A slip there costs tests, and can't make a verdict wrong. tests/choices.tests checks each pool, cut and rate against a plain model of "How it chooses", and the queue is also compared with a plain list.
+- **The choices.** That's the rate that a class's counts give, which items follow the first into a pool and how many, where a split is cut, and the turn that each split or confirmation takes, with or without withdrawals. A slip there costs tests, and can't make a verdict wrong. tests/choices.tests checks each pool, cut and rate against a plain model of "How it chooses", and the queue is also compared with a plain list.
 - **The savings.** In simulated runs of 20,000 items, the planner uses within 10% of the fewest tests that any method could average. Those runs have one to three classes, at least 2% bad items overall, room for large pools, one pool out at a time, and confirming off. It does worse when it has less to learn from. At 0.5% bad, runs by hand took 2.2 times the fewest with 1,000 classes, and 3.6 times with every pool taken before any was reported.
-- **Restarts.** tests/restarts.tests gives the same calls to a planner that's restarted and one that isn't, and compares their answers and their saves. It also reads a save in the first format, which every later version has to pass. tests/stopping.tests follows the four steps above, and stops at random between them. save.tests tries forgeries, including some that are made to cost time or memory.
-- **The rest.** That's the order of a report's verdicts and of `unreported_pools`, that the latter lists each pool only once, and the calls from Python. The times and memory above were measured by hand. Restoring and saving were also tried by hand from C, Go and Rust. The JavaScript, Wasm, Swift and Kotlin packages build with these calls, but haven't been run.
+- **Restarts.** tests/restarts.tests gives the same calls to a planner that's restarted and one that isn't, and compares their answers and their saves. It also reads a save in the first format and one with withdrawals, which every later version has to pass. tests/stopping.tests follows the four steps above, and stops at random between them. save.tests tries forgeries, including some that are made to cost time or memory.
+- **The rest.** That's the order of a report's verdicts and of `unreported_pools`, that the latter lists each pool only once, and the calls from Python. The times and memory above were measured by hand. Restoring and saving were also tried by hand from C, Go and Rust, and withdrawing from Go and Rust. The JavaScript, Wasm, Swift and Kotlin packages build with these calls, but haven't been run.

@@ -8,7 +8,7 @@ must not panic
 import crc
 
 // The last byte numbers the format. A later format takes the next number, and this one is still
-// read.
+// read. A new field with a default needs no new number, since the contents name their fields.
 const signature: [u8; 8] = ['p', 'o', 'o', 'l', 'i', 'n', 'g', 1]
 
 const header_size = 16
