@@ -94,34 +94,52 @@ It can't make a lying test safe:
 - A test that passes when it should fail still clears a bad item, and that includes the confirming test.
 
 ## What's proved
-These hold for any order of calls, with any number of pools out at once, and with confirming on or off. A test is truthful if it fails exactly when its pool holds a bad item.
-- No call panics or runs forever, whether or not the tests are truthful.
-- A verdict is right if the tests that it names were truthful, and those are all tests that you reported.
-- An item is cleared only by a passing pool that contained it.
-- A result is recorded for exactly the items that you say were tested, and clears no others.
-- With confirming on, an item is called bad only by a test in which it failed alone, whether or not the tests are truthful.
-- An item that's tested alone gets its verdict from that report, and the verdict names only that pool.
-- `report` returns each verdict once, and a verdict never changes.
-- `verdicts_after` gives the verdicts past your count, in the order that reports returned them, and a verdict's place never changes. `undecided_items` gives the other items that aren't withdrawn, with their classes, in the order submitted. Together they name every item that's submitted and not withdrawn exactly once, and no other.
-- A withdrawn item is in no later pool and never gets a verdict. It stays withdrawn, its name stays taken, and withdrawing it again changes nothing.
-- A withdrawal drops just that item, and changes no tally, verdict, reported pool or pool that's out. The others keep their classes and their order. Those that waited still do, and just the suspects that were held with it join them.
-- Pools are numbered from 0 with no gaps.
-- Every save can be restored by the version that wrote it. The restored planner has the same limit, confirming, tallies, verdicts, withdrawn names, reported pools, pools that are out, splits, confirmations and numbering, and the same undecided items, with the same classes and in the same order. That it then picks the same pools is only tested.
-- `restore` refuses a save that's cut short, added to at the end or changed in any one byte. Whatever the bytes, it checks them on every call, and either refuses them or gives a planner for which this whole list holds, taking the tests in the save as ones that you reported.
-- The queue holds exactly the items that wait, once each, and `next_pool` doesn't return none while one does. If it returns none and every pool has been reported, every item that isn't withdrawn has its verdict.
-- The two halves of a split hold all of its suspects. When a half fails, the items of the other half wait again, with no verdict.
-- No pool is empty or exceeds the size limit, and pools that are out together share no item.
-- A new pool starts with the waiting item that was submitted first, even if that one came back from a split.
-- A new pool of two or more items has none whose class's `rate` is 38.2% or more.
-- `unreported_pools` lists the pools that are out and no others, and `undecided_count` is the number of items with no verdict that aren't withdrawn.
-- A new planner has no counts, and only `set_tally` or a `report` that gives a verdict changes them.
-- `set_tally` replaces one class's counts, and touches no other class's counts, and no pool or verdict.
-- Counting a verdict adds one to its class's good or bad count, after halving both if there are 32 bad ones or more, or if the good count can't grow. That `report` counts each verdict once, in the right class and as the right kind, is only tested.
+These hold for any order of calls, with any number of pools out at once, and with confirming on or off. A test is truthful if it fails exactly when its pool holds a bad item. The rules don't need truthful tests unless they say so.
+
+**Calls**
+- No call panics or runs forever.
 - `submit`, `withdraw` and `report` refuse only what the table says, and give the right reason. A refused call changes nothing.
 
-It's also proved that if you submit items and then truthfully test each pool in turn, the tests come to an end with the right verdict for every item that you don't withdraw along the way, with confirming on or off (proved.stet). That they also come to an end with several pools out at once is only tested.
+**Verdicts**
+- A verdict names only tests that you reported, and it's right if those were truthful.
+- An item is cleared only by a passing pool that contained it.
+- A result is recorded for exactly the items that you say were tested, and clears no others.
+- With confirming on, an item is called bad only by a test in which it failed alone.
+- When you report a pool of one item, that item gets its verdict, which names only that pool.
+- `report` returns each verdict once, and a verdict never changes.
 
-The proofs assume that memory doesn't run out, and that the toolchain's collections keep their own claims. They stop at the Stet calls, and don't cover the code that passes values to and from other languages.
+**Lists**
+- `verdicts_after` gives the verdicts past your count, in the order that reports returned them. A verdict's place never changes.
+- `undecided_items` gives the items that have no verdict and aren't withdrawn, with their classes, in the order submitted. `undecided_count` is how many there are.
+- Together, those two lists name each item that you've submitted and not withdrawn exactly once, and no other.
+- `unreported_pools` lists the pools that are out, and no others.
+
+**Pools**
+- No pool is empty or exceeds the size limit, and pools that are out together share no item.
+- Pools are numbered from 0 with no gaps.
+- The queue holds exactly the items that wait, once each, and `next_pool` returns a pool whenever one waits. If it returns none and every pool has been reported, every item that isn't withdrawn has its verdict.
+- A pool that's taken from the queue starts with the waiting item that was submitted first, even if that one came back from a split. If it has two or more items, none is of a class whose `rate` is 38.2% or more.
+- The two halves of a split hold all of its suspects. When the first half fails, the items of the other half wait again, with no verdict.
+
+**Withdrawals**
+- A withdrawn item is in no later pool and never gets a verdict. It stays withdrawn, its name stays taken, and withdrawing it again changes nothing.
+- A withdrawal drops just that item. It changes no tally, verdict, reported pool or pool that's out.
+- Items that were waiting still wait, and just the suspects that were held with the withdrawn one join them. Each keeps its class and its place in the order submitted. That the other splits and confirmations keep their turns is only tested.
+
+**Tallies**
+- A new planner has no tallies. Only `set_tally`, or a `report` that gives a verdict, changes them.
+- `set_tally` replaces one class's tally, and touches no other tally, pool or verdict.
+- Counting a verdict adds one to its class's good or bad count. It first halves both if there are 32 bad ones or more, or if the good count can't grow. That `report` counts each verdict once, in the right class and as the right kind, is only tested.
+
+**Saves**
+- Every save can be restored by the version that wrote it. The restored planner has the same limit, confirming, tallies, verdicts, withdrawn names, reported pools, pools that are out, splits, confirmations and numbering. It has the same undecided items, with the same classes and in the same order. That it then picks the same pools is only tested.
+- `restore` refuses a save that's cut short, added to at the end or changed in any one byte.
+- `restore` checks whatever bytes you give it. If it accepts them, each verdict in them follows from the tests in them, and the planner keeps all of these rules from then on. A forged save may still have a past that couldn't have happened, such as an item that failed alone and yet waits, and can go on to be cleared.
+
+**Finishing**
+- If you submit all your items and then truthfully test one pool at a time, the tests come to an end. Each item that you don't withdraw along the way then has the right verdict (proved.stet). That they also come to an end with several pools out at once, with later submissions, with tallies set by hand or across a restart is only tested.
+
+The proofs assume that memory doesn't run out, and that the toolchain's collections, byte format and checksum keep their own claims. They stop at the Stet calls, and don't cover the code that passes values to and from other languages.
 
 ## What's checked at run time
 A size limit has to be at least 1, and a count at least 0. Their types check that when you make one, and Python raises `InvalidArgument`.
