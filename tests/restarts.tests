@@ -162,3 +162,20 @@ test "a save with withdrawals is still read" {
   expect planner.next_pool() == Pool { number: 4, items: ["e"] }
   expect planner.next_pool() == Pool { number: 5, items: ["a", "h"] }
 }
+
+// Pool 0 is on record as a failure of a alone, and yet a waits.
+const failed_alone_and_waiting =
+  "706f6f6c696e6701310000000000000083fc014b15149e862b0a0664d77e0094eeebd1ec606001620082f6090881"
+    + "614161c0182f04006182c1a0deac4163416160da7b6eff"
+
+test "a save in which an item failed alone and yet waits is refused" {
+  expect restore_from_hex(failed_alone_and_waiting) fails :unreadable_save(69)
+}
+
+test "an item that really failed alone is still bad after a restart" {
+  var planner = Planner.new(16)
+  planner.submit("a", "code")
+  _ = planner.report(planner.next_pool() else panic("a waits"), :failed)
+  expect Planner.restore(planner.save()).verdict("a")
+    == Verdict { item: "a", finding: :bad, tests: [0] }
+}
