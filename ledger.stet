@@ -171,7 +171,7 @@ pub fn Ledger.withdraw(edit self, item: Str) -> List<Text> fails Refusal {
     @unreported_pool(number) == (old self).unreported_pool(number)
   }
 
-  claim if (old self).honors_passes() { @honors_passes() }
+  claim if (old self).honors_tests() { @honors_tests() }
   claim @unsplit_count() <= (old self).unsplit_count()
   claim if succeeds {
     every name: Text {
@@ -305,7 +305,7 @@ pub fn Ledger.report(edit self, tested: Pool, outcome: Outcome) -> Progress fail
   claim if succeeds { decides_lone_item(tested, outcome, result.verdicts) }
   claim if succeeds { narrows(old self, self, tested.number, result.verdicts) }
   claim @statuses.size == old @statuses.size
-  claim if (old self).honors_passes() { @honors_passes() }
+  claim if (old self).honors_tests() { @honors_tests() }
 
   // Exactly the other half of a failed pool goes back to wait.
   claim if succeeds {
@@ -510,11 +510,13 @@ pub spec fn Ledger.is_undecided(self, item: Text) -> Bool {
   @statuses.has(item) and @verdict(item) is none
 }
 
-// Whether each item of a passing pool has its good verdict from that pool.
-pub spec fn Ledger.honors_passes(self) -> Bool {
+// Whether each item that passed, or was tested alone, has the verdict that this test gave.
+pub spec fn Ledger.honors_tests(self) -> Bool {
   every number, found in @tests {
-    found.outcome == :failed or every item in found.items {
-      @verdict(item) is some(verdict) and verdict.finding == :good and verdict.tests == [number]
+    (found.outcome == :failed and found.items.size > 1) or every item in found.items {
+      @verdict(item) is some(verdict)
+        and (verdict.finding == :bad) == (found.outcome == :failed)
+        and verdict.tests == [number]
     }
   }
 }

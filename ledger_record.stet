@@ -43,7 +43,7 @@ pub fn Ledger.restore(take record: Record, undecided: [Text]) -> Ledger? {
     }
   }
 
-  claim if result is some(restored) { restored.honors_passes() }
+  claim if result is some(restored) { restored.honors_tests() }
 
   if not record.has_valid_pools() { return none }
   statuses = try record.statuses(undecided)
@@ -333,7 +333,7 @@ spec fn lists_passes(tests: Map<Int, Test>, passes: Map<Text, Int>) -> Bool {
 
 // The record of a real ledger is valid, so `restore` never refuses one.
 pub proof fn Ledger.has_valid_record(self, record: Record, undecided: [Text]) {
-  require record == @record() and @honors_passes() and are_distinct(undecided)
+  require record == @record() and @honors_tests() and are_distinct(undecided)
   require every item: Text { @is_undecided(item) == undecided.has(item) }
   claim record.is_valid(@statuses, undecided)
 

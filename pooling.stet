@@ -36,8 +36,8 @@ pub type Planner { ledger: Ledger, backlog: Backlog = Backlog.new() }
   claim every item: Text { @backlog.is_queued(item) == @ledger.is_waiting(item) }
   claim every _, ticket in @backlog.tickets { ticket.arrival < @ledger.submitted_count() }
 
-  // A pass clears every item in its pool.
-  claim @ledger.honors_passes()
+  // A pass clears every item in its pool, and an item that fails alone is bad.
+  claim @ledger.honors_tests()
 
   // No name is ever forgotten, and no verdict or reported test is ever changed.
   claim every pub method {

@@ -19,7 +19,7 @@ spec fn was_proposed(planner: Planner, number: Int) -> Bool {
   planner.reported(number) is not none or planner.unreported(number) is not none
 }
 
-// These eight laws hold for any planner, whatever calls were made on it and in whatever order.
+// These nine laws hold for any planner, whatever calls were made on it and in whatever order.
 
 // A verdict only rests on the tests that it names, even if all the others lied.
 pub proof fn the_named_tests_are_enough(planner: Planner, bad: Set<Text>, item: Text) {
@@ -48,6 +48,14 @@ pub proof fn only_a_passing_pool_clears_an_item(planner: Planner, item: Text) {
       and planner.reported(verdict.tests[0]) is some(found)
       and found.outcome == :passed
       and found.items.has(item)
+  }
+}
+
+pub proof fn an_item_tested_alone_has_that_verdict(planner: Planner, number: Int) {
+  claim if planner.reported(number) is some(found) and found.items is [item] {
+    planner.verdict(item) is some(verdict)
+      and (verdict.finding == :bad) == (found.outcome == :failed)
+      and verdict.tests == [number]
   }
 }
 

@@ -1,4 +1,4 @@
-import ./ledger { Group, Test, Verdict }
+import ./ledger { Finding, Group, Test, Verdict }
 import ./pooling { Planner }
 
 // It has each kind of verdict, group and item. Item a is good by [1], and b is bad by [0, 1]. Pool
@@ -64,6 +64,13 @@ type Forgery =
   | skipped_without_a_withdrawal
   | turn_far_ahead
   | skipped_a_proposed_pool
+  | failed_alone_and_waiting
+  | failed_alone_and_in_a_pool
+  | failed_alone_and_suspect
+  | failed_alone_and_withdrawn
+  | failed_alone_and_never_submitted
+  | failed_alone_and_good
+  | failed_alone_and_bad_by_other_tests
 
 fn Save.forge(edit self, forgery: Forgery) {
   edit record = @record
@@ -125,7 +132,23 @@ fn Save.forge(edit self, forgery: Forgery) {
       record.skipped = 1
       _ = record.groups.swap_remove(4)
     }
+    :failed_alone_and_waiting => fail_alone(edit record, "i")
+    :failed_alone_and_in_a_pool => fail_alone(edit record, "c")
+    :failed_alone_and_suspect => fail_alone(edit record, "g")
+    :failed_alone_and_withdrawn => {
+      record.withdrawn.add("z")
+      fail_alone(edit record, "z")
+    }
+    :failed_alone_and_never_submitted => fail_alone(edit record, "z")
+    :failed_alone_and_good => fail_alone(edit record, "a")
+    :failed_alone_and_bad_by_other_tests => fail_alone(edit record, "b")
   }
+}
+
+// Puts a failure of this item in the place of pool 4, whose own items then wait.
+fn fail_alone(edit record: Record, item: Str) {
+  _ = record.groups.swap_remove(4)
+  record.tests[4] = Test { items: [item], outcome: :failed }
 }
 
 test "a forgery that breaks a rule is refused, though its checksum is right" {
@@ -140,6 +163,13 @@ fn check_rules(take planner: Planner, record: Record) {
   earlier = planner.verdicts_after(0)
   names = earlier.map(verdict => verdict.item) + planner.undecided_items().map(each => each.item)
   expect Set.of(names).size == names.size and not names.any(name => record.withdrawn.has(name))
+
+  for number, found in record.tests {
+    if found.items is [item] {
+      finding: Finding = if found.outcome == :failed { :bad } else { :good }
+      expect planner.verdict(item) == Verdict { item, finding, tests: [number] }
+    }
+  }
 
   while planner.next_pool() is not none {}
   while (planner.unreported_pools().first() else planner.next_pool()) is some(pool) {
