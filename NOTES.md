@@ -20,6 +20,7 @@
 15. Every later version reads the saves that this one writes.
 16. A withdrawn item is in no later pool, never gets a verdict, and counts for nothing in its class. Its name stays taken, even after a restart.
 17. A withdrawal changes no pool that's out, no reported pool and no verdict. Waiting items keep their order, and pools are numbered with no gaps.
+18. In any planner, restored or not, an item that was reported alone has the verdict that this test gave.
 
 ## Other rules that a user would notice
 - While a class's count of bad verdicts is 32 or more, each new verdict first halves both of its counts. That goes for a tally that was set by hand too.

@@ -76,7 +76,7 @@ A restored planner knows nothing that happened after its save. So if you start a
 | 40 characters | all waiting | 50 MB | 0.4 s | 1.3 s |
 | 40 characters | all decided | 135 MB | 0.9 s | 0.6 s |
 
-**Damage.** `restore` refuses bytes that are empty, cut short, added to, changed in any one byte, not a save, or in a format that this version doesn't know. It can't spot a careful forgery, since anyone can work out the checksum. A forgery that it accepts still keeps a planner's rules, but may hold tests that you never ran, so keep saves where only you can write. Whatever the bytes, restoring takes time and memory in proportion to their size. The saves above take 5 to 22 times their size in memory, and the most that was measured is about 80 times, for names of three characters that each have their own class.
+**Damage.** `restore` refuses bytes that are empty, cut short, added to, changed in any one byte, not a save, or in a format that this version doesn't know. It also refuses a save that records a pool of one item, if that item lacks the verdict that this pool gave. It can't spot every forgery, since anyone can work out the checksum. A forgery that it accepts still keeps a planner's rules, but may hold tests that you never ran, so keep saves where only you can write. Whatever the bytes, restoring takes time and memory in proportion to their size. The saves above take 5 to 22 times their size in memory, and the most that was measured is about 80 times, for names of three characters that each have their own class.
 
 ## How it chooses
 - **Rates.** A new class starts at 10% bad. Each verdict moves its class's rate, and old verdicts fade. A class learns nothing from the others, so use a few broad classes, or set a tally for each, and don't give each item a class of its own. 20,000 items that were 60% bad, each of its own class, took about 41,000 tests, which is twice as many as not pooling.
@@ -105,7 +105,7 @@ These hold for any order of calls, with any number of pools out at once, and wit
 - An item is cleared only by a passing pool that contained it.
 - A result is recorded for exactly the items that you say were tested, and clears no others.
 - With confirming on, an item is called bad only by a test in which it failed alone.
-- When you report a pool of one item, that item gets its verdict, which names only that pool.
+- When you report a pool of one item, that item gets its verdict, which names only that pool. In any planner, restored or not, an item that was reported alone has the verdict that this test gave.
 - `report` returns each verdict once, and a verdict never changes.
 
 **Lists**
@@ -134,7 +134,7 @@ These hold for any order of calls, with any number of pools out at once, and wit
 **Saves**
 - Every save can be restored by the version that wrote it. The restored planner has the same limit, confirming, tallies, verdicts, withdrawn names, reported pools, pools that are out, splits, confirmations and numbering. It has the same undecided items, with the same classes and in the same order. That it then picks the same pools is only tested.
 - `restore` refuses a save that's cut short, added to at the end or changed in any one byte.
-- `restore` checks whatever bytes you give it. If it accepts them, each verdict in them follows from the tests in them, and the planner keeps all of these rules from then on. A forged save may still have a past that couldn't have happened, such as an item that failed alone and yet waits, and can go on to be cleared.
+- `restore` checks whatever bytes you give it. If it accepts them, each verdict in them follows from the tests in them, and the planner keeps all of these rules from then on. A forged save may still have a past that couldn't have happened, such as a pool of several items that failed and was never split.
 
 **Finishing**
 - If you submit all your items and then truthfully test one pool at a time, the tests come to an end. Each item that you don't withdraw along the way then has the right verdict (proved.stet). That they also come to an end with several pools out at once, with later submissions, with tallies set by hand or across a restart is only tested.

@@ -48,6 +48,7 @@ pub fn Ledger.restore(take record: Record, undecided: [Text]) -> Ledger? {
   if not record.has_valid_pools() { return none }
   statuses = try record.statuses(undecided)
   if record.withdrawn.any(item => statuses.has(item)) { return none }
+  if not record.condemns_lone_failures(statuses) { return none }
   passes = try record.passes(statuses)
   prove record.no_suspect_is_in(passes)
   if not record.has_valid_evidence(passes) { return none }
@@ -172,6 +173,20 @@ fn hold_all(edit statuses: Map<Text, Status>, items: [Text], number: Int) -> Boo
   true
 }
 
+// Whether each item that failed alone has its bad verdict from that test.
+fn Record.condemns_lone_failures(self, statuses: Map<Text, Status>) -> Bool {
+  claim result == @honors_lone_failures(statuses)
+
+  @tests.all((number, found) => {
+    if found.outcome == :passed { return true }
+    [item] = found.items else return true
+    statuses.get(item) is some(:decided(at))
+      and @verdicts.get(at) is some(verdict)
+      and verdict.finding == :bad
+      and verdict.tests == [number]
+  })
+}
+
 // Gives the pool in which each item passed. It returns none unless each has its verdict from that
 // pool.
 fn Record.passes(self, statuses: Map<Text, Status>) -> Map<Text, Int>? {
@@ -253,6 +268,7 @@ pub spec fn Record.is_valid(self, statuses: Map<Text, Status>, undecided: [Text]
     and @is_placed_by(statuses, undecided)
     and (every item in @withdrawn { not statuses.has(item) })
     and @honors_passes(statuses)
+    and @honors_lone_failures(statuses)
     and @evidence_is_valid()
 }
 
@@ -314,6 +330,17 @@ spec fn Record.evidence_is_valid(self) -> Bool {
 spec fn Record.honors_passes(self, statuses: Map<Text, Status>) -> Bool {
   every number, found in @tests {
     found.outcome == :failed or every item in found.items { @is_cleared_by(statuses, item, number) }
+  }
+}
+
+spec fn Record.honors_lone_failures(self, statuses: Map<Text, Status>) -> Bool {
+  every number, found in @tests {
+    if found.outcome == :failed and found.items is [item] {
+      statuses.get(item) is some(:decided(at))
+        and @verdicts.get(at) is some(verdict)
+        and verdict.finding == :bad
+        and verdict.tests == [number]
+    }
   }
 }
 
