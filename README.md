@@ -52,7 +52,7 @@ A withdrawn item is in no later pool, never gets a verdict, counts for nothing i
 
 A suspect is an item of a failed pool that's still held for a split or a confirmation. That includes the untested half of a split, while the first half is out. A suspect that you withdraw may have been the bad one, so any that were held with it go back to their old places in the queue, at once and with no verdict. A pool that's out stays as it is, and the other splits and confirmations keep their order.
 
-Withdrawing half of a million items takes about 2 seconds, whether they're waiting or suspects. Refusing an item in the first half of a split takes time in proportion to the other half, which is 2 ms if that has 500,000 items.
+Withdrawing half of a million items takes about 2 seconds, whether they're waiting or suspects. A refusal takes about a microsecond, however large the pools are.
 
 ## Saving and restarting
 A save can be restored in any process, from any language, as often as you like, and later versions will read it too. Versions from before `withdraw` refuse this one's saves, even those with no withdrawals. The restored planner answers every call as the saved one would have, so a pool that was out can still be reported. Saving changes nothing, and the same calls give the same bytes.
@@ -123,6 +123,7 @@ These hold for any order of calls, with any number of pools out at once, and wit
 
 **Withdrawals**
 - A withdrawn item is in no later pool and never gets a verdict. It stays withdrawn, its name stays taken, and withdrawing it again changes nothing.
+- Deciding to refuse one takes steps in proportion to the item's name, whatever the planner holds, if a lookup by name does.
 - A withdrawal drops just that item. It changes no tally, verdict, reported pool or pool that's out.
 - Items that were waiting still wait, and just the suspects that were held with the withdrawn one join them. Each keeps its class and its place in the order submitted. That the other splits and confirmations keep their turns is only tested.
 

@@ -61,8 +61,9 @@ pub Refusal is Shown {
   }
 }
 
-// A held item belongs to the group with that number. A decided one has the verdict at that place.
-pub type Status = waiting | held(Int) | decided(Int)
+// A held item has its group's number, and its place among the members. A decided one has the
+// verdict at that place.
+pub type Status = waiting | held(Int, Int) | decided(Int)
 
 // Items that are out of the queue until one pool is reported. Once that's proposed, the group has
 // its number.
@@ -112,16 +113,12 @@ pub type Ledger {
 
   // A held item is in exactly one group, once, and a group has no other items.
   claim every item, status in @statuses {
-    if status is :held(number) {
-      @groups.get(number) is some(group) and group.members.has(item)
+    if status is :held(number, at) {
+      @groups.get(number) is some(group) and group.members.get(at) == item
     }
   }
 
-  claim every number, group in @groups {
-    are_distinct(group.members) and every item in group.members {
-      @statuses.get(item) is some(:held(holder)) and holder == number
-    }
-  }
+  claim every number, group in @groups { holds(@statuses, number, group.members) }
 
   claim every number, group in @groups {
     0 <= number < @numbered
@@ -191,19 +188,19 @@ pub fn Ledger.withdraw(edit self, item: Str) -> List<Text> fails Refusal {
     result == (old self).suspects_with(item)
       and are_distinct(result)
       and ((old self).is_waiting(item) or result.has(item))
-      and every name in result { (old @statuses).get(name) is some(:held(_)) }
+      and every name in result { (old @statuses).get(name) is some(:held(_, _)) }
   }
 
   status = @statuses.get(item) else fail :unknown_item(item)
   if status is :decided(_) { fail :already_decided(item) }
 
   var released = List<Text>()
-  if status is :held(number) {
+  if status is :held(number, at) {
     edit group = @groups[number]
-    if not group.members[group.pool_size..].has(item) { fail :item_in_pool(number) }
+    if at < group.pool_size { fail :item_in_pool(number) }
     released = group.members.split_off(group.pool_size)
     group.evidence = []
-    set_all(edit @statuses, released, :waiting)
+    set_waiting(edit @statuses, released)
     @waiting += released.size
 
     if number >= @proposed {
@@ -245,10 +242,10 @@ pub fn Ledger.propose_waiting(edit self, items: [Text]) -> Pool {
   claim @statuses.size == old @statuses.size
   claim result.items == items and proposes(old self, self, result)
   claim @unsplit_count() == 0 and (old self).unsplit_count() == 0
-  claim only_sets(old @statuses, @statuses, items, :held(result.number))
+  claim only_holds(old @statuses, @statuses, items, result.number)
 
   number = @proposed
-  set_all(edit @statuses, items, :held(number))
+  set_held(edit @statuses, items, number)
   @groups[number] = Group { members: items, pool_size: items.size, evidence: [] }
   @waiting -= items.size
   @numbered += 1
@@ -268,13 +265,14 @@ pub fn Ledger.propose_suspects(edit self, size: Size) -> Pool {
     and result.items + @other_half(result.number) == before
   claim every item: Text {
     @statuses.get(item) == (old @statuses).get(item)
-      or (@statuses.get(item) is some(:held(_)) and (old @statuses).get(item) is some(:held(_)))
+      or (@statuses.get(item) is some(:held(_, _))
+        and (old @statuses).get(item) is some(:held(_, _)))
   }
 
   number = @proposed
   if @next_turn != number {
     moved = @groups.swap_remove(@next_turn) else panic("the next suspects have a group")
-    set_all(edit @statuses, moved.members, :held(number))
+    set_held(edit @statuses, moved.members, number)
     @groups[number] = moved
   }
 
@@ -393,7 +391,7 @@ fn Ledger.close(edit self, number: Int, outcome: Outcome) -> Group {
 
   group = @groups.swap_remove(number) else panic("only an unreported pool is closed")
   @tests[number] = Test { items: group.members[..group.pool_size], outcome }
-  set_all(edit @statuses, group.members, :waiting)
+  set_waiting(edit @statuses, group.members)
   @waiting += group.members.size
   group
 }
@@ -440,7 +438,7 @@ fn Ledger.suspect(edit self, items: [Text], evidence: [Int]) -> List<Verdict> {
       and result[0].tests == evidence
       and only_sets(old @statuses, @statuses, items, :decided(old @verdicts.size))
   } else {
-    result.is_empty() and only_sets(old @statuses, @statuses, items, :held(old @numbered))
+    result.is_empty() and only_holds(old @statuses, @statuses, items, old @numbered)
   }
 
   claim @verdicts == old @verdicts + result
@@ -458,7 +456,7 @@ fn Ledger.suspect(edit self, items: [Text], evidence: [Int]) -> List<Verdict> {
     return [verdict]
   }
 
-  set_all(edit @statuses, items, :held(@numbered))
+  set_held(edit @statuses, items, @numbered)
   @groups[@numbered] = Group { members: items, pool_size: 0, evidence }
   @waiting -= items.size
   @numbered += 1
@@ -474,32 +472,38 @@ fn Ledger.decide(edit self, verdict: Verdict) {
   @waiting -= 1
 }
 
-fn set_all(edit statuses: Map<Text, Status>, items: [Text], status: Status) {
+fn set_held(edit statuses: Map<Text, Status>, items: [Text], number: Int) {
   spec were_waiting = every item in items { (old statuses).get(item) is some(:waiting) }
-  spec were_held = every item in items { (old statuses).get(item) is some(:held(_)) }
-  claim only_sets(old statuses, statuses, items, status)
+  spec were_held = every item in items { (old statuses).get(item) is some(:held(_, _)) }
+  proved require are_distinct(items)
+  claim only_holds(old statuses, statuses, items, number)
   claim if were_waiting or were_held { statuses.size == old statuses.size }
-  claim if are_distinct(items) and were_waiting and status is :held(_) {
+  claim if were_waiting {
     count_waiting(statuses) == count_waiting(old statuses) - items.size
   }
 
-  claim if are_distinct(items) and were_held {
-    count_waiting(statuses)
-      == count_waiting(old statuses) + if status is :waiting { items.size } else { 0 }
-  }
+  claim if were_held { count_waiting(statuses) == count_waiting(old statuses) }
 
   for at, item in items {
-    invariant only_sets(old statuses, statuses, items[..at], status)
-    invariant if are_distinct(items) and were_waiting and status is :held(_) {
-      count_waiting(statuses) == count_waiting(old statuses) - at
-    }
+    invariant only_holds(old statuses, statuses, items[..at], number)
+    invariant if were_waiting { count_waiting(statuses) == count_waiting(old statuses) - at }
+    invariant if were_held { count_waiting(statuses) == count_waiting(old statuses) }
 
-    invariant if are_distinct(items) and were_held {
-      count_waiting(statuses)
-        == count_waiting(old statuses) + if status is :waiting { at } else { 0 }
-    }
+    statuses[item] = :held(number, at)
+  }
+}
 
-    statuses[item] = status
+fn set_waiting(edit statuses: Map<Text, Status>, items: [Text]) {
+  proved require are_distinct(items)
+  proved require every item in items { statuses.get(item) is some(:held(_, _)) }
+  claim only_sets(old statuses, statuses, items, :waiting) and statuses.size == old statuses.size
+  claim count_waiting(statuses) == count_waiting(old statuses) + items.size
+
+  for at, item in items {
+    invariant only_sets(old statuses, statuses, items[..at], :waiting)
+    invariant count_waiting(statuses) == count_waiting(old statuses) + at
+
+    statuses[item] = :waiting
   }
 }
 
@@ -533,7 +537,7 @@ pub spec fn Ledger.other_half(self, number: Int) -> [Text] {
 
 // The suspects that are held with this item and aren't in a pool that's out.
 pub spec fn Ledger.suspects_with(self, item: Text) -> [Text] {
-  if @statuses.get(item) is some(:held(number)) { @other_half(number) } else { [] }
+  if @statuses.get(item) is some(:held(number, _)) { @other_half(number) } else { [] }
 }
 
 pub spec fn Ledger.was_submitted(self, item: Text) -> Bool {
@@ -693,6 +697,28 @@ spec fn only_sets(
 ) -> Bool {
   every item: Text {
     if items.has(item) { after.get(item) == status } else { after.get(item) == before.get(item) }
+  }
+}
+
+// Whether these items are held in this order by the group with this number.
+spec fn holds(statuses: Map<Text, Status>, number: Int, members: [Text]) -> Bool {
+  are_distinct(members)
+    and every at, item in members { statuses.get(item) == Status.held(number, at) }
+}
+
+// Whether they now are, and nothing else has changed.
+spec fn only_holds(
+  before: Map<Text, Status>,
+  after: Map<Text, Status>,
+  items: [Text],
+  number: Int,
+) -> Bool {
+  holds(after, number, items) and every item: Text {
+    if items.has(item) {
+      after.get(item) is some(:held(holder, _)) and holder == number
+    } else {
+      after.get(item) == before.get(item)
+    }
   }
 }
 

@@ -47,6 +47,12 @@ pub fn Ledger.restore(take record: Record, undecided: [Text]) -> Ledger? {
 
   if not record.has_valid_pools() { return none }
   statuses = try record.statuses(undecided)
+
+  // This spares a long search for the first claim.
+  prove every item: Text {
+    undecided.has(item) == (statuses.has(item) and statuses.get(item) is not some(:decided(_)))
+  }
+
   if record.withdrawn.any(item => statuses.has(item)) { return none }
   if not record.condemns_lone_failures(statuses) { return none }
   passes = try record.passes(statuses)
@@ -127,10 +133,10 @@ fn Record.statuses(self, undecided: [Text]) -> Map<Text, Status>? {
     invariant every item: Text { statuses.has(item) == undecided.has(item) }
     invariant every item, status in statuses {
       status is :waiting
-        or (status is :held(holder)
+        or (status is :held(holder, at)
           and not _rest.has(holder)
           and @groups.get(holder) is some(found)
-          and found.members.has(item))
+          and found.members.get(at) == item)
     }
 
     invariant every done, found in @groups {
@@ -161,13 +167,13 @@ fn hold_all(edit statuses: Map<Text, Status>, items: [Text], number: Int) -> Boo
   claim result
     == (are_distinct(items) and every item in items { (old statuses).get(item) is some(:waiting) })
   claim if result {
-    only_sets(old statuses, statuses, items, :held(number)) and statuses.size == old statuses.size
+    only_holds(old statuses, statuses, items, number) and statuses.size == old statuses.size
   }
 
   for at, item in items {
-    invariant only_sets(old statuses, statuses, items[..at], :held(number))
+    invariant only_holds(old statuses, statuses, items[..at], number)
 
-    if statuses.put(item, :held(number)) is not some(:waiting) { return false }
+    if statuses.put(item, :held(number, at)) is not some(:waiting) { return false }
   }
 
   true
@@ -300,21 +306,18 @@ spec fn Record.pools_are_valid(self) -> Bool {
 // Whether these are the statuses of exactly the undecided items and those that have verdicts.
 spec fn Record.is_placed_by(self, statuses: Map<Text, Status>, undecided: [Text]) -> Bool {
   are_distinct(undecided)
-    and (every item in undecided { statuses.get(item) is some(:waiting | :held(_)) })
+    and (every item in undecided { statuses.get(item) is some(:waiting | :held(_, _)) })
     and (every number, group in @groups { holds(statuses, number, group.members) })
     and (every at, verdict in @verdicts { statuses.get(verdict.item) == Status.decided(at) })
     and every item, status in statuses {
       match status {
         :waiting => undecided.has(item)
-        :held(number) =>
-          undecided.has(item) and @groups.get(number) is some(group) and group.members.has(item)
+        :held(number, at) => undecided.has(item)
+          and @groups.get(number) is some(group)
+          and group.members.get(at) == item
         :decided(at) => 0 <= at < @verdicts.size and @verdicts[at].item == item
       }
     }
-}
-
-spec fn holds(statuses: Map<Text, Status>, number: Int, members: [Text]) -> Bool {
-  are_distinct(members) and every item in members { statuses.get(item) == Status.held(number) }
 }
 
 spec fn Record.evidence_is_valid(self) -> Bool {
@@ -365,13 +368,13 @@ pub proof fn Ledger.has_valid_record(self, record: Record, undecided: [Text]) {
   claim record.is_valid(@statuses, undecided)
 
   prove record.pools_are_valid()
-  prove every item in undecided { @statuses.get(item) is some(:waiting | :held(_)) }
+  prove every item in undecided { @statuses.get(item) is some(:waiting | :held(_, _)) }
   prove every number, group in record.groups { holds(@statuses, number, group.members) }
   prove every at, verdict in record.verdicts { @statuses.get(verdict.item) == Status.decided(at) }
   prove every item, status in @statuses { status is :decided(_) or undecided.has(item) }
   prove every item, status in @statuses {
-    if status is :held(number) {
-      record.groups.get(number) is some(group) and group.members.has(item)
+    if status is :held(number, at) {
+      record.groups.get(number) is some(group) and group.members.get(at) == item
     }
   }
 
