@@ -179,3 +179,20 @@ test "an item that really failed alone is still bad after a restart" {
   expect Planner.restore(planner.save()).verdict("a")
     == Verdict { item: "a", finding: :bad, tests: [0] }
 }
+
+// The last version that counted verdicts in the order reported wrote this. Pool 0, of a and b, is
+// out, pool 1, of c and d, has passed, and e and f wait.
+const counted_as_reported =
+  "706f6f6c696e6701810000000000000083fc014b15149e882b0a96610664d77e009499cbeeebd1eca2030094deac"
+    + "30b841014163c0b8cb41014164c0b8cb60620083f27f56d43be26241614162024002620182f60908816241634164c0"
+    + "a5e6000200a402c1a0deac44636f6465416144636f6465416244636f6465416544636f646541666244636f646582cf"
+    + "3ab8cb00024b98a7d6"
+
+test "a save that counted a verdict ahead of an older item keeps its tally" {
+  var planner = restore_from_hex(counted_as_reported)
+  expect planner.tallies() == Map<Text, Tally>.of_pairs([("code", Tally { good: 2 })])
+  expect planner.report(Pool { number: 0, items: ["a", "b"] }, :passed)
+    == "a b".words().map(item => Verdict { item, finding: :good, tests: [0] })
+  expect planner.tallies() == Map<Text, Tally>.of_pairs([("code", Tally { good: 4 })])
+  expect planner.next_pool() == Pool { number: 2, items: ["e", "f"] }
+}

@@ -1,0 +1,117 @@
+// Checks that a class's rate is true, however many pools are out and in whatever order they return.
+import pooling { Planner, Pool, Tally, Verdict }
+
+const all = Int.max_value()
+
+// All that one round of tests showed.
+data Round { pools: List<Pool>, verdicts: List<Verdict>, rate: F64, tallies: Map<Text, Tally> }
+
+// It takes up to `most_out` pools, reports them all truthfully, and repeats.
+type Lab {
+  planner: Planner = Planner.new(16),
+  most_out: Int,
+  reverses: Bool = false,
+  restarts: Bool = false,
+  submitted: Int = 0,
+  bad: Set<Text> = Set(),
+  rounds: List<Round> = [],
+}
+
+fn Lab.submit_batch(edit self, percent_bad: Int) {
+  for _ in 0..20_000 {
+    @submitted += 1
+    @planner.submit("{@submitted}", "sample")
+    if @submitted % (100 / percent_bad) == 0 { @bad.add("{@submitted}") }
+  }
+}
+
+fn Lab.maybe_restart(edit self) {
+  if @restarts { @planner = Planner.restore(@planner.save()) }
+}
+
+// Returns how many tests it took.
+fn Lab.test_all(edit self) -> Int {
+  var tests = 0
+  loop {
+    var pools = List<Pool>(), verdicts = List<Verdict>()
+    while pools.size < @most_out { pools.push(@planner.next_pool() else break) }
+    if pools.is_empty() { return tests }
+    if @reverses { pools.reverse() }
+
+    @maybe_restart()
+    for at, pool in pools {
+      if at == pools.size / 2 { @maybe_restart() }
+      has_bad_item = pool.items.any(item => @bad.has(item))
+      verdicts += @planner.report(pool, if has_bad_item { :failed } else { :passed })
+    }
+
+    tests += pools.size
+    @rounds.push(Round {
+      pools,
+      verdicts,
+      rate: @planner.rate("sample"),
+      tallies: @planner.tallies(),
+    })
+  }
+}
+
+fn Lab.test_batch(edit self, percent_bad: Int) -> Int {
+  @submit_batch(percent_bad)
+  tests = @test_all()
+  @expect_near(percent_bad)
+  tests
+}
+
+// That goes for a new planner that's given the tallies too.
+fn Lab.expect_near(self, percent_bad: Int) {
+  var later = Planner.new(16)
+  for class, tally in @planner.tallies() { later.set_tally(class, tally) }
+  for rate in [@planner.rate("sample"), later.rate("sample")] {
+    expect 0.008 * F64(percent_bad) <= rate <= 0.0125 * F64(percent_bad)
+  }
+}
+
+test "a class that's 1% bad is rated so with many pools out, and stays pooled" {
+  (confirms, most_tests) = each((false, 2400), (true, 2600))
+  var lab = Lab {
+    planner: Planner.new(16, confirms),
+    most_out: each(all, 96),
+    reverses: each(false, true),
+  }
+
+  _ = lab.test_batch(1)
+  for _ in 0..2 { expect lab.test_batch(1) <= most_tests }
+}
+
+test "with one pool out, each such batch takes 2,198 tests" {
+  var lab = Lab { most_out: 1 }
+  for _ in 0..3 { expect lab.test_batch(1) == 2198 }
+}
+
+test "restarts partway through a batch change no pool, verdict, rate or tally" {
+  var steady = Lab { most_out: all }, restarted = Lab { most_out: all, restarts: true }
+  for _ in 0..2 { expect restarted.test_batch(1) == steady.test_batch(1) }
+  expect restarted.rounds == steady.rounds
+}
+
+test "with every pool out, the rate follows a class that gets worse and then better" {
+  var lab = Lab { most_out: all }
+  for percent_bad in [1, 10, 1] { _ = lab.test_batch(percent_bad) }
+}
+
+test "old verdicts fade while there are pools out from start to end" {
+  (earlier, batches, last) = each((1, 5, 10), (10, 1, 1))
+  var lab = Lab { most_out: 96 }
+  for _ in 0..batches { lab.submit_batch(earlier) }
+  _ = lab.test_batch(last)
+}
+
+test "a pool that stays out doesn't stop its class from learning" {
+  var lab = Lab { most_out: each(1, 96, all) }
+  lab.planner.submit("lost", "sample")
+  _ = lab.planner.next_pool()
+
+  tests = lab.test_batch(1)
+  if lab.most_out == 1 { expect tests <= 2400 }
+  for percent_bad in [10, 1] { _ = lab.test_batch(percent_bad) }
+}
