@@ -23,6 +23,12 @@ pub fn Tally.rate(self) -> F64 {
   (F64(@bad) + assumed_bad) / (F64(@good) + F64(@bad) + assumed_items)
 }
 
+internal fn Tally.plus(self, other: Tally) -> Tally {
+  proved require @good + other.good <= Int.max_value() and @bad + other.bad <= Int.max_value()
+
+  Tally { good: @good + other.good, bad: @bad + other.bad }
+}
+
 pub type Rates { pub readonly tallies: Map<Text, Tally> = Map() }
 
 pub fn Rates.new(take tallies: Map<Text, Tally> = Map()) -> Rates { Rates { tallies } }
