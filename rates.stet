@@ -11,7 +11,7 @@ const assumed_bad = 0.5
 // Once a class has this many bad verdicts, both its counts are halved, so that a long past can't
 // hide a change in its rate. A rate's precision depends on the bad verdicts, so counting those
 // gives a safe class the long memory that it needs, and a risky one a short memory.
-const bad_verdicts_to_fade = 32
+internal const bad_verdicts_to_fade = 32
 
 // The verdicts that a class's rate is based on.
 pub data Tally { good: Count = 0, bad: Count = 0 }
@@ -21,6 +21,22 @@ pub type Count = Int where it >= 0
 // The estimated chance that the class's next item is bad.
 pub fn Tally.rate(self) -> F64 {
   (F64(@bad) + assumed_bad) / (F64(@good) + F64(@bad) + assumed_items)
+}
+
+internal fn Tally.count(edit self, is_bad: Bool) {
+  claim adds_verdict(old self, self, is_bad)
+
+  // A count that was set by hand may be at the top of its range, so this fades first.
+  if @is_due_to_fade() { self = Tally { good: @good / 2, bad: @bad / 2 } }
+  if is_bad { @bad += 1 } else { @good += 1 }
+}
+
+fn Tally.is_due_to_fade(self) -> Bool { @bad >= bad_verdicts_to_fade or @good == Int.max_value() }
+
+// How many more verdicts of each kind can be counted, in any order, with no halving among them.
+internal fn Tally.room_before_fading(self) -> Tally {
+  if @is_due_to_fade() { return Tally {} }
+  Tally { good: Int.max_value() - 1 - @good, bad: bad_verdicts_to_fade - 1 - @bad }
 }
 
 internal fn Tally.plus(self, other: Tally) -> Tally {
@@ -46,14 +62,7 @@ pub fn Rates.record(edit self, class: Str, is_bad: Bool) {
     and adds_verdict((old @tallies).get(class) else Tally {}, after, is_bad)
   claim only_changes(old self, self, class)
 
-  edit tally = @tallies.get_or_insert(class, Tally {})
-
-  // A count that was set by hand may be at the top of its range, so this fades first.
-  if tally.bad >= bad_verdicts_to_fade or tally.good == Int.max_value() {
-    tally = Tally { good: tally.good / 2, bad: tally.bad / 2 }
-  }
-
-  if is_bad { tally.bad += 1 } else { tally.good += 1 }
+  @tallies.get_or_insert(class, Tally {}).count(is_bad)
 }
 
 // The claims above are written in these terms.
