@@ -9,6 +9,14 @@ import ./rates { Rates, Tally }
 // An item and its class, as they were submitted.
 pub data Submission { item: Text, class: Text }
 
+// What a save needs to count again the verdicts that came ahead of an older item's.
+pub data Provisional {
+  // For an undecided item, whether each verdict is bad, up to its class's next undecided item.
+  verdicts_after: Map<Text, List<Bool>> = Map(),
+  // A class's tally without those verdicts, where that differs.
+  counted: Map<Text, Tally> = Map(),
+}
+
 pub type Backlog {
   pub readonly rates: Rates,
   // Each item has a ticket here, whether or not it's in the queue.
@@ -18,6 +26,14 @@ pub type Backlog {
   claim every item, ticket in @tickets { ticket.item == item }
   claim every item, ticket in @tickets {
     every other, its_ticket in @tickets { other == item or its_ticket.arrival != ticket.arrival }
+  }
+
+  // Each item's verdict is awaited, at a place of its own.
+  claim every _, ticket in @tickets { @rates.awaits(ticket.class, ticket.place) }
+  claim every item, ticket in @tickets {
+    every other, its_ticket in @tickets {
+      other == item or its_ticket.class != ticket.class or its_ticket.place != ticket.place
+    }
   }
 
   claim every item: Text {
@@ -49,11 +65,46 @@ pub fn Backlog.submissions(self) -> List<Submission> {
 }
 
 // Gives an item its ticket. It isn't in the queue yet.
-pub fn Backlog.admit(edit self, ticket: Ticket) {
-  proved require not @tickets.has(ticket.item)
-  proved require every _, earlier in @tickets { earlier.arrival < ticket.arrival }
+pub fn Backlog.admit(edit self, item: Str, class: Str, arrival: Int) {
+  proved require not @tickets.has(item)
+  proved require every _, earlier in @tickets { earlier.arrival < arrival }
+  claim @tickets.get(item) is some(ticket) and ticket.class == class and ticket.arrival == arrival
+  claim @tickets.size == old @tickets.size + 1 and identical(@rates.tallies, old @rates.tallies)
+  claim every other: Text {
+    other == item or @tickets.get(other) == (old @tickets).get(other)
+  }
 
-  @tickets[ticket.item] = ticket
+  place = @rates.admit(class)
+  @tickets[item] = Ticket { item, class, arrival, place }
+}
+
+// The order of these maps mustn't depend on the planner's past, or a restart would change a save.
+pub fn Backlog.provisional(self) -> Provisional {
+  verdicts_after = @tickets.filter_map((item, ticket) => {
+    verdicts = @rates.histories[ticket.class].verdicts_after(ticket.place)
+    if verdicts.is_empty() { none } else { (copy item, verdicts) }
+  })
+
+  counted = @rates.histories.filter_map((class, found) => {
+    if found.counted == @rates.tally(class) { none } else { (copy class, found.counted) }
+  })
+
+  Provisional {
+    verdicts_after: Map.of_pairs(verdicts_after.sorted_by(entry => entry.0[..])),
+    counted: Map.of_pairs(counted.sorted_by(entry => entry.0[..])),
+  }
+}
+
+// Puts back what a save has of this item's class, up to its next undecided item.
+pub fn Backlog.restore_provisional(edit self, submission: Submission, saved: Provisional) {
+  claim identical(@rates.tallies, old @rates.tallies)
+
+  class = submission.class
+  if saved.counted.get(class) is some(counted) { @rates.restore_counted(class, counted) }
+  for is_bad in saved.verdicts_after.get(submission.item) else return {
+    place = @rates.admit(class)
+    @rates.record(class, place, is_bad)
+  }
 }
 
 pub fn Backlog.enqueue(edit self, item: Str) {
@@ -90,8 +141,8 @@ pub fn Backlog.take_pool(edit self, limit: Int) -> List<Text> {
   @queue.take_pool(limit)
 }
 
-// Drops an item that has got its verdict, and learns from that.
-pub fn Backlog.settle(edit self, item: Str, is_bad: Bool) {
+// Drops an item that has got its verdict, and returns its class, which is then to be recounted.
+pub fn Backlog.settle(edit self, item: Str, is_bad: Bool) -> Text {
   proved require @tickets.has(item) and not @is_queued(item)
   claim identical(@queue.tickets, old @queue.tickets)
   claim not @tickets.has(item) and @tickets.size == old @tickets.size - 1
@@ -100,8 +151,18 @@ pub fn Backlog.settle(edit self, item: Str, is_bad: Bool) {
   }
 
   ticket = @tickets.swap_remove(item) else never
-  @rates.record(ticket.class, is_bad)
-  @queue.set_risk(ticket.class, @rates.of(ticket.class))
+  @rates.record(ticket.class, ticket.place, is_bad)
+  ticket.class
+}
+
+pub fn Backlog.recount(edit self, classes: Set<Text>) {
+  claim identical(@queue.tickets, old @queue.tickets)
+  claim if classes.is_empty() { identical(@rates.tallies, old @rates.tallies) }
+
+  for class in classes {
+    @rates.recount(class)
+    @queue.set_risk(class, @rates.of(class))
+  }
 }
 
 // Drops an item from the queue, and learns nothing from it.
@@ -113,7 +174,9 @@ pub fn Backlog.withdraw(edit self, item: Str) {
     other == item or @tickets.get(other) == (old @tickets).get(other)
   }
 
-  @queue.remove(@tickets.swap_remove(item) else never)
+  ticket = @tickets.swap_remove(item) else never
+  @queue.remove(ticket)
+  @rates.withdraw(ticket.class, ticket.place)
 }
 
 pub fn Backlog.set_tally(edit self, class: Str, tally: Tally) {

@@ -19,7 +19,7 @@ pub type History {
   // The place of the oldest of those.
   front: Size = 0,
   // This has the verdicts before the front, and `early` has those after it.
-  pub readonly counted: Tally,
+  pub counted: Tally,
   early: Sums = Sums.new(),
 }
   claim @front <= @is_awaited.size
@@ -93,6 +93,17 @@ pub fn History.tally(self) -> Tally {
     tally.count(is_bad: @early.get(stop).bad > 0)
     start = stop + 1
   }
+}
+
+// Says of each verdict between this place and the next that's awaited whether it's bad.
+pub fn History.verdicts_after(self, place: Size) -> List<Bool> {
+  var verdicts = List<Bool>()
+  for later in place + 1..@is_awaited.size {
+    if @is_awaited[later] { break }
+    if @is_bad_at(later) is some(is_bad) { verdicts.push(is_bad) }
+  }
+
+  verdicts
 }
 
 // Whether the early verdict at this place is bad, or none if there isn't one.

@@ -118,9 +118,9 @@ export fn Planner.submit(edit self, item: Str, class: Str) fails Refusal {
     }
   }
 
-  ticket = Ticket { item, class, arrival: @ledger.submitted_count() }
+  arrival = @ledger.submitted_count()
   @ledger.admit(item)
-  @backlog.admit(ticket)
+  @backlog.admit(item, class, arrival)
   @backlog.enqueue(item)
 }
 
@@ -261,6 +261,7 @@ export fn Planner.report(edit self, pool: Pool, outcome: Outcome) -> List<Verdic
   }
 
   progress = @ledger.report(pool, outcome)
+  var classes = Set<Text>()
   for at, verdict in progress.verdicts {
     invariant identical(@backlog.queue.tickets, old @backlog.queue.tickets)
     invariant every item, ticket in @backlog.tickets { (old @backlog.tickets).get(item) == ticket }
@@ -271,9 +272,10 @@ export fn Planner.report(edit self, pool: Pool, outcome: Outcome) -> List<Verdic
           and not (any done in 0..at { progress.verdicts[done].item == item }))
     }
 
-    @backlog.settle(verdict.item, is_bad: verdict.finding == :bad)
+    classes.add(@backlog.settle(verdict.item, is_bad: verdict.finding == :bad))
   }
 
+  @backlog.recount(classes)
   @backlog.enqueue_all(progress.returned)
   progress.verdicts
 }
@@ -375,7 +377,12 @@ export fn Planner.save(self) -> List<u8> {
   claim envelope.is_envelope(result)
   claim Save.read(result) is some(contents) and @is_described_by(contents)
 
-  Save { record: @ledger.record(), undecided: @backlog.submissions(), tallies: @tallies() }.write()
+  Save {
+    record: @ledger.record(),
+    undecided: @backlog.submissions(),
+    tallies: @tallies(),
+    provisional: @backlog.provisional(),
+  }.write()
 }
 
 // Makes a planner that carries on from where one was saved. It refuses bytes that are damaged or
@@ -403,7 +410,7 @@ fn planner_from(take contents: Save) -> Planner? {
     }
   }
 
-  Save { record, undecided, tallies } = take contents
+  Save { record, undecided, tallies, provisional } = take contents
   names = undecided.map(each => each.item)
   prove every original: Planner {
     if original.is_described_by(old contents) { record.is_valid(original.ledger.statuses, names) }
@@ -430,7 +437,8 @@ fn planner_from(take contents: Save) -> Planner? {
       planned.is_queued(item) == (planned.tickets.has(item) and restored.is_waiting(item))
     }
 
-    planned.admit(Ticket { item: submission.item, class: submission.class, arrival })
+    planned.admit(submission.item, submission.class, arrival)
+    planned.restore_provisional(submission, provisional)
     if restored.statuses.get(submission.item) is some(:waiting) { planned.enqueue(submission.item) }
   }
 

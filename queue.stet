@@ -9,7 +9,8 @@ import ./fronts { Fronts, Rank }
 import ./risk
 
 // `arrival` counts submissions. An item that comes back keeps it, and so keeps its place.
-pub data Ticket { item: Text, class: Text, arrival: Int }
+// `place` is where its verdict goes in its class's history.
+pub data Ticket { item: Text, class: Text, arrival: Int, place: Size = 0 }
 
 // The items of one class, by their arrivals.
 type Line { risk: F64, items: SortedMap<Int, Text> = SortedMap.new() }
@@ -32,9 +33,7 @@ pub type Queue {
   }
   claim every class, line in @lines {
     every arrival: Int {
-      if line.items.get(arrival) is some(item) {
-        @tickets.get(item) == Ticket { item, class, arrival }
-      }
+      if line.items.get(arrival) is some(item) { is_ticket_for(@tickets.get(item), class, arrival) }
     }
   }
 
@@ -144,7 +143,7 @@ fn Queue.take_front(edit self, class: Str) -> Text {
 fn Queue.take_out(edit self, class: Str, arrival: Int) -> Text {
   proved require @lines.get(class) is some(found) and found.items.has(arrival)
   claim never panics
-  claim (old @tickets).get(result) == Ticket { item: result, class, arrival }
+  claim is_ticket_for((old @tickets).get(result), class, arrival)
   claim @tickets == (old @tickets).without(result) and keeps_risks(old self, self)
 
   proof @fronts_have_tickets()
@@ -152,8 +151,7 @@ fn Queue.take_out(edit self, class: Str, arrival: Int) -> Text {
   @fronts.remove(class, line.rank() else never)
   item = line.remove(arrival)
   prove if line.rank() is some(rank) {
-    line.items.get(rank.1) is some(next)
-      and @tickets.get(next) == Ticket { item: next, class, arrival: rank.1 }
+    line.items.get(rank.1) is some(next) and is_ticket_for(@tickets.get(next), class, rank.1)
   }
 
   if line.rank() is some(rank) { @fronts.add(class, rank) } else { _ = @lines.swap_remove(class) }
@@ -196,6 +194,10 @@ fn Line.remove(edit self, arrival: Int) -> Text {
 }
 
 // The claims above are written in these terms.
+
+spec fn is_ticket_for(found: Ticket?, class: Text, arrival: Int) -> Bool {
+  found is some(ticket) and ticket.class == class and ticket.arrival == arrival
+}
 
 // Whether these items were waiting and have been taken, once each, and all the others still wait.
 pub spec fn was_taken(before: Queue, after: Queue, items: [Text]) -> Bool {
@@ -261,7 +263,7 @@ proof fn Queue.fronts_have_tickets(self) {
     if @fronts.ranks.get(class) is some(rank) {
       @lines.get(class) is some(line)
         and line.items.get(rank.1) is some(item)
-        and @tickets.get(item) == Ticket { item, class, arrival: rank.1 }
+        and is_ticket_for(@tickets.get(item), class, rank.1)
     }
   }
 }

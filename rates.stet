@@ -2,6 +2,7 @@
 //
 // It counts verdicts, and not tests. An item that a split sends back isn't counted, since nothing
 // was learned about it, and so the counts aren't biased by how the items were pooled.
+import ./history { History }
 
 // A class starts as if five items had been seen and half of one was bad. So a new class is pooled
 // at once, at a risk of one in ten, and a few verdicts are enough to overrule that.
@@ -45,24 +46,69 @@ internal fn Tally.plus(self, other: Tally) -> Tally {
   Tally { good: @good + other.good, bad: @bad + other.bad }
 }
 
-pub type Rates { pub readonly tallies: Map<Text, Tally> = Map() }
+pub type Rates {
+  pub readonly tallies: Map<Text, Tally> = Map(),
+  // A class only has a history while it has items that await their verdicts.
+  pub readonly histories: Map<Text, History> = Map(),
+}
 
 pub fn Rates.new(take tallies: Map<Text, Tally> = Map()) -> Rates { Rates { tallies } }
 
-pub fn Rates.of(self, class: Str) -> F64 { (@tallies.get(class) else Tally {}).rate() }
+pub fn Rates.tally(self, class: Str) -> Tally { @tallies.get(class) else Tally {} }
+pub fn Rates.of(self, class: Str) -> F64 { @tally(class).rate() }
 
 pub fn Rates.set(edit self, class: Str, tally: Tally) {
   claim @tallies.get(class) == tally and only_changes(old self, self, class)
+  claim awaits_the_same(old self, self)
 
   @tallies[class] = tally
+  if edit @histories.get(class) is some(found) { found.start_over(tally) }
 }
 
-pub fn Rates.record(edit self, class: Str, is_bad: Bool) {
-  claim @tallies.get(class) is some(after)
-    and adds_verdict((old @tallies).get(class) else Tally {}, after, is_bad)
-  claim only_changes(old self, self, class)
+// Returns the place in its class of an item that has just been submitted.
+pub fn Rates.admit(edit self, class: Str) -> Size {
+  claim @awaits(class, result) and not (old self).awaits(class, result)
+  claim only_moves(old self, self, class, result)
 
-  @tallies.get_or_insert(class, Tally {}).count(is_bad)
+  if edit @histories.get(class) is some(found) { return found.admit() }
+  @histories.get_or_insert(class, History.new(@tally(class))).admit()
+}
+
+// The class's tally doesn't show this until `recount`, so that a pool's verdicts can share one.
+pub fn Rates.record(edit self, class: Str, place: Size, is_bad: Bool) {
+  proved require @awaits(class, place)
+  claim only_moves(old self, self, class, place)
+
+  @histories[class].record(place, is_bad)
+}
+
+pub fn Rates.recount(edit self, class: Str) {
+  claim only_changes(old self, self, class) and awaits_the_same(old self, self)
+
+  found = @histories.get(class) else return
+  @tallies[class] = found.tally()
+  @drop_if_finished(class)
+}
+
+pub fn Rates.withdraw(edit self, class: Str, place: Size) {
+  proved require @awaits(class, place)
+  claim only_moves(old self, self, class, place)
+
+  @histories[class].stop_awaiting(place)
+  @drop_if_finished(class)
+}
+
+fn Rates.drop_if_finished(edit self, class: Str) {
+  proved require @histories.has(class)
+
+  if @histories[class].is_finished() { _ = @histories.swap_remove(class) }
+}
+
+// Puts back the part of a class's tally that a save has as final.
+pub fn Rates.restore_counted(edit self, class: Str, counted: Tally) {
+  claim identical(@tallies, old @tallies) and awaits_the_same(old self, self)
+
+  if edit @histories.get(class) is some(found) { found.counted = counted }
 }
 
 // The claims above are written in these terms.
@@ -83,5 +129,24 @@ spec fn adds_verdict(before: Tally, after: Tally, is_bad: Bool) -> Bool {
 spec fn only_changes(before: Rates, after: Rates, class: Text) -> Bool {
   every other: Text {
     other == class or after.tallies.get(other) == before.tallies.get(other)
+  }
+}
+
+pub spec fn Rates.awaits(self, class: Text, place: Int) -> Bool {
+  @histories.get(class) is some(found) and found.is_awaited.get(place) == true
+}
+
+spec fn awaits_the_same(before: Rates, after: Rates) -> Bool {
+  every class: Text {
+    every place: Int { after.awaits(class, place) == before.awaits(class, place) }
+  }
+}
+
+// Whether the tallies are as they were, and so is each place other than this one.
+spec fn only_moves(before: Rates, after: Rates, class: Text, place: Int) -> Bool {
+  identical(after.tallies, before.tallies) and every other: Text {
+    every at: Int {
+      (other == class and at == place) or after.awaits(other, at) == before.awaits(other, at)
+    }
   }
 }

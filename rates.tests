@@ -1,38 +1,45 @@
 import ./risk
 
+// Submits one item, and gives it its verdict.
+fn Rates.learn(edit self, class: Str, is_bad: Bool) {
+  place = @admit(class)
+  @record(class, place, is_bad)
+  @recount(class)
+}
+
 test "a class that has no verdicts is put at one in ten" { expect Rates.new().of("new") == 0.1 }
 
 test "a verdict moves the rate of its own class" {
   var rates = Rates.new()
-  for _ in 0..5 { rates.record("docs", is_bad: false) }
-  for _ in 0..3 { rates.record("schema", is_bad: true) }
+  for _ in 0..5 { rates.learn("docs", is_bad: false) }
+  for _ in 0..3 { rates.learn("schema", is_bad: true) }
   expect rates.of("docs") == 0.05 and rates.of("schema") == 0.4375 and rates.of("new") == 0.1
   expect risk.is_risky(rates.of("schema"))
 }
 
 test "a rate is never certain" (verdicts: List<Bool>) {
   var rates = Rates.new()
-  for is_bad in verdicts { rates.record("code", is_bad) }
+  for is_bad in verdicts { rates.learn("code", is_bad) }
   expect 0.0 < rates.of("code") < 1.0
 }
 
 test "a class that goes bad is isolated, however long it was good" {
   var rates = Rates.new()
-  for _ in 0..1_000_000 { rates.record("code", is_bad: false) }
-  for _ in 0..300 { rates.record("code", is_bad: true) }
+  for _ in 0..1_000_000 { rates.learn("code", is_bad: false) }
+  for _ in 0..300 { rates.learn("code", is_bad: true) }
   expect risk.is_risky(rates.of("code"))
 }
 
 test "a class that's mended is pooled again, however long it was bad" {
   var rates = Rates.new()
-  for _ in 0..100_000 { rates.record("code", is_bad: true) }
-  for _ in 0..50 { rates.record("code", is_bad: false) }
+  for _ in 0..100_000 { rates.learn("code", is_bad: true) }
+  for _ in 0..50 { rates.learn("code", is_bad: false) }
   expect not risk.is_risky(rates.of("code"))
 }
 
 test "fading leaves a steady rate where it is" {
   var rates = Rates.new()
-  for n in 1..=10_000 { rates.record("code", is_bad: n % 20 == 0) }
+  for n in 1..=10_000 { rates.learn("code", is_bad: n % 20 == 0) }
   expect 0.049 < rates.of("code") < 0.053
 }
 
@@ -40,7 +47,7 @@ test "fading leaves a steady rate where it is" {
 fn counts_after(good: Count, bad: Count, is_bad: Bool) -> (Int, Int) {
   var rates = Rates.new()
   rates.set("code", Tally { good, bad })
-  rates.record("code", is_bad)
+  rates.learn("code", is_bad)
   (rates.tallies["code"].good, rates.tallies["code"].bad)
 }
 

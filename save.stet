@@ -5,7 +5,7 @@
 // ask for any number of copies of a long name.
 import bytes { Bytes }
 
-import ./backlog { Submission }
+import ./backlog { Provisional, Submission }
 import ./envelope
 import ./ledger { Record }
 import ./rates { Tally }
@@ -16,6 +16,8 @@ pub data Save is Bytes {
   // places.
   undecided: List<Submission>,
   tallies: Map<Text, Tally>,
+  // A save from when verdicts were counted in the order reported has none.
+  provisional: Provisional = Provisional {},
 }
 
 pub fn Save.write(self) -> List<u8> {

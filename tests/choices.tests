@@ -16,6 +16,9 @@ type Model {
   confirms: Bool,
   classes: List<Text> = [],
   tallies: Map<Text, Tally> = Map(),
+  // The tally that each class was last given by hand, and whether each verdict since was bad.
+  set_by_hand: Map<Text, Tally> = Map(),
+  verdicts: Map<Int, Bool> = Map(),
   waiting: List<Int> = [],
   // The groups that hold a bad item and are still to be split or confirmed, oldest first.
   suspects: List<List<Int>> = [],
@@ -46,6 +49,8 @@ fn Model.submit(edit self, class: Str) {
 fn Model.set_tally(edit self, class: Str, tally: Tally) {
   @planner.set_tally(class, tally)
   @tallies[class] = tally
+  @set_by_hand[class] = tally
+  @verdicts.retain((item, _) => @classes[item] != class)
   expect @planner.tallies() == @tallies
 }
 
@@ -133,14 +138,24 @@ fn Model.finish_test(edit self, pick: Int, has_failed: Bool) {
 
   expect verdicts.map(verdict => (verdict.item, verdict.finding == :bad))
     == found.map(((item, is_bad)) => ("{item}", is_bad))
-  for (item, is_bad) in found {
-    edit tally = @tallies.get_or_insert(@classes[item], Tally {})
+  for (item, is_bad) in found { @verdicts[item] = is_bad }
+  for class in Set.of(found.map(((item, _)) => @classes[item])) { @tallies[class] = @count(class) }
+
+  expect @planner.tallies() == @tallies
+  for (item, _) in found { expect @planner.rate(@classes[item]) == @rate(item) }
+}
+
+// Counts a class's verdicts in the order that its items were submitted.
+fn Model.count(self, class: Str) -> Tally {
+  var tally = @set_by_hand.get(class) else Tally {}
+  for item, its_class in @classes {
+    if its_class != class { continue }
+    is_bad = @verdicts.get(item) else continue
     if tally.bad >= 32 { tally = Tally { good: tally.good / 2, bad: tally.bad / 2 } }
     if is_bad { tally.bad += 1 } else { tally.good += 1 }
   }
 
-  expect @planner.tallies() == @tallies
-  for (item, _) in found { expect @planner.rate(@classes[item]) == @rate(item) }
+  tally
 }
 
 type Class = red | green | blue
