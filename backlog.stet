@@ -177,6 +177,7 @@ pub fn Backlog.withdraw(edit self, item: Str) {
   ticket = @tickets.swap_remove(item) else never
   @queue.remove(ticket)
   @rates.withdraw(ticket.class, ticket.place)
+  @queue.set_risk(ticket.class, @rates.of(ticket.class))
 }
 
 pub fn Backlog.set_tally(edit self, class: Str, tally: Tally) {

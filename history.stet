@@ -7,18 +7,24 @@
 must not panic
 
 import ./rates { Tally, bad_verdicts_to_fade }
-import ./sums { Sums }
+import ./sums { Counts, Stretch, Sums }
 
 // Early verdicts are counted again for each tally, so this limits the time that it takes. What came
-// before this many bad ones would have been halved 15 times.
+// before this many bad ones would have been halved a dozen times.
 const early_bad_verdicts_to_count = 256
+
+// Where many items are still awaited, the verdicts so far are mostly the good ones, and counting
+// them would halve the rate. But a pool that stays out mustn't hold up all that follow. So awaited
+// items are only passed over when they're far behind, by either of these measures.
+const verdicts_to_pass_each = 64
+const bad_verdicts_to_pass_any = 32
 
 pub type History {
   // Whether the item at each place is still to get its verdict.
   pub readonly is_awaited: List<Bool> = [],
   // The place of the oldest of those.
   front: Size = 0,
-  // This has the verdicts before the front, and `early` has those after it.
+  // This has the verdicts before the front, and `early` has all that's known after it.
   pub counted: Tally,
   early: Sums = Sums.new(),
 }
@@ -36,31 +42,26 @@ pub fn History.admit(edit self) -> Size {
   @is_awaited.size - 1
 }
 
-pub fn History.record(edit self, place: Size, is_bad: Bool) {
-  proved require @is_awaited.get(place) == true
-  claim @is_awaited == (old @is_awaited).with_item_at(place, false)
+pub fn History.has_early_verdicts(self) -> Bool { @early.total().verdicts() > 0 }
 
-  if place == @front {
-    @counted.count(is_bad)
-  } else {
-    @early.set(place, if is_bad { Tally { bad: 1 } } else { Tally { good: 1 } })
-  }
-
-  @stop_awaiting(place)
-}
-
-// Counts the early verdicts that were only waiting for this place.
-pub fn History.stop_awaiting(edit self, place: Size) {
+// Records whether an item is bad, or with none, that it was withdrawn.
+pub fn History.record(edit self, place: Size, is_bad: Bool?) {
   proved require @is_awaited.get(place) == true
   claim @is_awaited == (old @is_awaited).with_item_at(place, false)
 
   @is_awaited[place] = false
-  while @front < @is_awaited.size and not @is_awaited[@front] {
-    if @is_bad_at(@front) is some(is_bad) {
-      @counted.count(is_bad)
-      @early.set(@front, Tally {})
-    }
+  if place != @front {
+    @early.set(place, Counts { good: Int(is_bad == false), bad: Int(is_bad == true), closed: 1 })
+    return
+  }
 
+  if is_bad is some(verdict) { @counted.count(verdict) }
+  @front += 1
+
+  // It's now the turn of those that were only waiting for this one.
+  while @front < @is_awaited.size and not @is_awaited[@front] {
+    if @is_bad_at(@front) is some(verdict) { @counted.count(verdict) }
+    @early.set(@front, Counts {})
     @front += 1
   }
 }
@@ -68,31 +69,59 @@ pub fn History.stop_awaiting(edit self, place: Size) {
 // Puts a tally in place of all the verdicts so far, early or not.
 pub fn History.start_over(edit self, tally: Tally) {
   @counted = tally
-  @early.clear()
+  var start = @front
+  while @next_verdict(start) is some(place) {
+    decreases (1 << 48) - start
+
+    @early.set(place, Counts { closed: 1 })
+    start = place + 1
+  }
 }
 
-// Counts all the verdicts so far, as if the items that are still awaited weren't there.
+// Counts on from the front to the horizon, as if the items that are still awaited weren't there.
 pub fn History.tally(self) -> Tally {
+  if not @has_early_verdicts() { return @counted }
   var tally = @counted, start = @front
 
   // Leaving out whole periods between halvings keeps the later ones where they'd have fallen.
   period = bad_verdicts_to_fade / 2
   left_out = (@early.total().bad - early_bad_verdicts_to_count) / period * period
   if left_out > 0
-      and @early.stretch(start, Tally { good: Int.max_value(), bad: left_out }).stop is some(stop) {
+      and @early.stretch(start, (found, _) => found.bad <= left_out).stop is some(stop) {
     start = stop
     tally = Tally { bad: tally.bad % period }
   }
 
+  end = @horizon() else @is_awaited.size
   loop {
     decreases (1 << 48) - start
 
-    stretch = @early.stretch(start, tally.room_before_fading())
-    tally = tally.plus(stretch.counts)
-    stop = stretch.stop else return tally
-    tally.count(is_bad: @early.get(stop).bad > 0)
-    start = stop + 1
+    room = tally.room_before_fading()
+    Stretch { counts, stop } = @early.stretch(start, (found, size) => {
+      start + size <= end and found.good <= room.good and found.bad <= room.bad
+    })
+
+    tally = Tally { good: tally.good + counts.good, bad: tally.bad + counts.bad }
+    place = stop else return tally
+    if place >= end { return tally }
+    tally.count(is_bad: @early.get(place).bad > 0)
+    start = place + 1
   }
+}
+
+// The first awaited place that isn't to be passed over. Those before the first verdict always are.
+fn History.horizon(self) -> Size? {
+  total = @early.total()
+  far_behind = @early.stretch(try @next_verdict(@front), (found, size) => {
+    total.verdicts() - found.verdicts() >= verdicts_to_pass_each * (size - found.closed)
+      or total.bad - found.bad >= bad_verdicts_to_pass_any
+  })
+
+  @early.stretch(try far_behind.stop, (found, size) => found.closed == size).stop
+}
+
+fn History.next_verdict(self, start: Size) -> Size? {
+  @early.stretch(start, (found, _) => found.verdicts() == 0).stop
 }
 
 // Says of each verdict between this place and the next that's awaited whether it's bad.
@@ -109,5 +138,5 @@ pub fn History.verdicts_after(self, place: Size) -> List<Bool> {
 // Whether the early verdict at this place is bad, or none if there isn't one.
 fn History.is_bad_at(self, place: Size) -> Bool? {
   found = @early.get(place)
-  if found == (Tally {}) { none } else { found.bad > 0 }
+  if found.verdicts() == 0 { none } else { found.bad > 0 }
 }

@@ -1,9 +1,21 @@
 import random
 
-// Counts the verdicts that are known, one by one.
-fn in_order(start: Tally, verdicts: [Bool?]) -> Tally {
-  var tally = start
-  for is_bad in verdicts.filter_map(verdict => verdict) { tally.count(is_bad) }
+type Mark = awaited | dropped | good | bad
+
+// Counts the verdicts one by one, up to the first awaited item that isn't passed over.
+fn in_order(start: Tally, marks: [Mark]) -> Tally {
+  var tally = start, passed = 0, has_early_verdict = false
+  for at, mark in marks {
+    if mark is :good | :bad {
+      tally.count(is_bad: mark == :bad)
+      has_early_verdict = has_early_verdict or marks[..at].has(:awaited)
+    } else if mark == :awaited and has_early_verdict {
+      passed += 1
+      later = marks[at..].filter(each => each is :good | :bad)
+      if later.size < 64 * passed and later.count(each => each == :bad) < 32 { break }
+    }
+  }
+
   tally
 }
 
@@ -22,22 +34,24 @@ test "verdicts that come in any order are counted in the order submitted" (seed:
   )
 
   var rng = random.new(seed), places = List.filled_by(rng.below(200), place => place)
-  var history = history_of(start, places.size), known = List<Bool?>.filled(places.size, none)
+  var history = history_of(start, places.size), known = List.filled(places.size, Mark.awaited)
   rng.shuffle(edit places)
+  rate = [0.05, 0.5][rng.below(2)]
   for place in places {
     expect not history.is_finished()
     if rng.chance(0.1) {
-      history.stop_awaiting(place)
+      history.record(place, none)
+      known[place] = :dropped
     } else {
-      is_bad = rng.chance(0.5)
+      is_bad = rng.chance(rate)
       history.record(place, is_bad)
-      known[place] = is_bad
+      known[place] = if is_bad { :bad } else { :good }
     }
 
     if rng.chance(0.005) {
       start = Tally { good: rng.below(100), bad: rng.below(40) }
       history.start_over(start)
-      known = List.filled(places.size, none)
+      known = known.map(mark => if mark == :awaited { mark } else { Mark.dropped })
     }
 
     expect history.tally() == in_order(start, known)
@@ -61,6 +75,6 @@ test "leaving out the oldest of many early verdicts loses at most one good one" 
     }
   }
 
-  history.stop_awaiting(0)
+  history.record(0, none)
   expect history.tally() == exact
 }

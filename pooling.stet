@@ -68,8 +68,9 @@ pub type Planner { ledger: Ledger, backlog: Backlog = Backlog.new() }
     every item: Text { @is_withdrawn(item) == (old self).is_withdrawn(item) }
   }
 
-  // Only a verdict, or a tally that's set by hand, changes what has been learned.
-  claim every pub method except [set_tally] {
+  // Only a verdict, or a tally that's set by hand, changes what has been learned. A withdrawal may
+  // let earlier verdicts count, as its own claim says.
+  claim every pub method except [set_tally, withdraw] {
     (@undecided_count() < (old self).undecided_count()
         and @all_verdicts().size > (old self).all_verdicts().size)
       or every class: Text { @tallies().get(class) == (old self).tallies().get(class) }
@@ -135,7 +136,7 @@ export fn Planner.withdraw(edit self, item: Str) fails Refusal {
   }
 
   claim if fails or (old self).is_withdrawn(item) { identical(self, old self) }
-  claim ledger.settles_nothing(old @ledger, @ledger) and identical(@tallies(), (old self).tallies())
+  claim ledger.settles_nothing(old @ledger, @ledger)
   claim every number: Int { @unreported(number) == (old self).unreported(number) }
   claim @unsplit_count() <= (old self).unsplit_count()
   claim every other: Text { @has(other) == (old self).has(other) }
@@ -145,6 +146,13 @@ export fn Planner.withdraw(edit self, item: Str) fails Refusal {
 
   claim if succeeds and not (old self).is_withdrawn(item) {
     @undecided_count() == (old self).undecided_count() - 1
+  }
+
+  // It can only change a tally by the verdicts of its class that came ahead of an older item's.
+  claim every class: Text {
+    @tallies().get(class) == (old self).tallies().get(class)
+      or ((old self).ticket(item)?.class == class
+        and (old @backlog.rates).has_early_verdicts(class))
   }
 
   // Those that waited still do, and they're joined by just the suspects that were held with it.

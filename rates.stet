@@ -40,12 +40,6 @@ internal fn Tally.room_before_fading(self) -> Tally {
   Tally { good: Int.max_value() - 1 - @good, bad: bad_verdicts_to_fade - 1 - @bad }
 }
 
-internal fn Tally.plus(self, other: Tally) -> Tally {
-  proved require @good + other.good <= Int.max_value() and @bad + other.bad <= Int.max_value()
-
-  Tally { good: @good + other.good, bad: @bad + other.bad }
-}
-
 pub type Rates {
   pub readonly tallies: Map<Text, Tally> = Map(),
   // A class only has a history while it has items that await their verdicts.
@@ -68,7 +62,7 @@ pub fn Rates.set(edit self, class: Str, tally: Tally) {
 // Returns the place in its class of an item that has just been submitted.
 pub fn Rates.admit(edit self, class: Str) -> Size {
   claim @awaits(class, result) and not (old self).awaits(class, result)
-  claim only_moves(old self, self, class, result)
+  claim only_moves(old self, self, class, result) and identical(@tallies, old @tallies)
 
   if edit @histories.get(class) is some(found) { return found.admit() }
   @histories.get_or_insert(class, History.new(@tally(class))).admit()
@@ -77,7 +71,7 @@ pub fn Rates.admit(edit self, class: Str) -> Size {
 // The class's tally doesn't show this until `recount`, so that a pool's verdicts can share one.
 pub fn Rates.record(edit self, class: Str, place: Size, is_bad: Bool) {
   proved require @awaits(class, place)
-  claim only_moves(old self, self, class, place)
+  claim only_moves(old self, self, class, place) and identical(@tallies, old @tallies)
 
   @histories[class].record(place, is_bad)
 }
@@ -90,12 +84,16 @@ pub fn Rates.recount(edit self, class: Str) {
   @drop_if_finished(class)
 }
 
+// This can change the class's tally, by the verdicts that the item was holding back.
 pub fn Rates.withdraw(edit self, class: Str, place: Size) {
   proved require @awaits(class, place)
-  claim only_moves(old self, self, class, place)
+  claim only_changes(old self, self, class) and only_moves(old self, self, class, place)
+  claim (old self).has_early_verdicts(class) or identical(@tallies, old @tallies)
 
-  @histories[class].stop_awaiting(place)
-  @drop_if_finished(class)
+  edit found = @histories[class]
+  had_early_verdicts = found.has_early_verdicts()
+  found.record(place, none)
+  if had_early_verdicts { @recount(class) } else { @drop_if_finished(class) }
 }
 
 fn Rates.drop_if_finished(edit self, class: Str) {
@@ -136,15 +134,19 @@ pub spec fn Rates.awaits(self, class: Text, place: Int) -> Bool {
   @histories.get(class) is some(found) and found.is_awaited.get(place) == true
 }
 
+pub spec fn Rates.has_early_verdicts(self, class: Text) -> Bool {
+  @histories.get(class) is some(found) and found.has_early_verdicts()
+}
+
 spec fn awaits_the_same(before: Rates, after: Rates) -> Bool {
   every class: Text {
     every place: Int { after.awaits(class, place) == before.awaits(class, place) }
   }
 }
 
-// Whether the tallies are as they were, and so is each place other than this one.
+// Whether each place other than this one is awaited just as it was.
 spec fn only_moves(before: Rates, after: Rates, class: Text, place: Int) -> Bool {
-  identical(after.tallies, before.tallies) and every other: Text {
+  every other: Text {
     every at: Int {
       (other == class and at == place) or after.awaits(other, at) == before.awaits(other, at)
     }

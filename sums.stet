@@ -1,93 +1,90 @@
-// A tally at each of a row of places, which can be added up over a long stretch in a few steps.
+// Counts of what's at each of a row of places, which add up over a long stretch in a few steps.
 
 must not panic
 
-import ./rates { Tally }
+// `closed` counts the places that await no verdict, whether or not they have one.
+pub data Counts { good: Size = 0, bad: Size = 0, closed: Size = 0 }
+
+pub fn Counts.verdicts(self) -> Int { @good + @bad }
+
+fn Counts.plus(self, other: Counts) -> Counts {
+  proved require @is_at_most(1 << 55) and other.is_at_most(1 << 55)
+
+  Counts { good: @good + other.good, bad: @bad + other.bad, closed: @closed + other.closed }
+}
 
 pub type Sums {
-  // The first level has each place's tally. Each of the others adds up pairs from the one before,
+  // The first level has each place's counts. Each of the others adds up pairs from the one before,
   // and the last has the total. What's beyond the end of a level is empty.
-  levels: List<List<Tally>> = [],
+  levels: List<List<Counts>> = [],
 }
   claim @levels.size <= 49
   claim every level, blocks in @levels {
-    every block in blocks { block.good <= 1 << level and block.bad <= 1 << level }
+    every block in blocks { block.is_at_most(1 << level) }
   }
 
-// The counts of a stretch of places, and the place after it, whose tally didn't fit. That's none if
-// all the rest did.
-pub data Stretch { counts: Tally, stop: Size? }
+// Some places in a row, and the one after them, which didn't fit. That's none if there are no
+// counts after them.
+pub data Stretch { counts: Counts, stop: Size? }
 
 pub fn Sums.new() -> Sums { Sums {} }
 
-pub fn Sums.get(self, place: Size) -> Tally { @block(0, place) }
+pub fn Sums.get(self, place: Size) -> Counts { @block(0, place) }
 
-pub fn Sums.total(self) -> Tally {
-  if @levels.is_empty() { Tally {} } else { @block(@levels.size - 1, 0) }
+pub fn Sums.total(self) -> Counts {
+  if @levels.is_empty() { Counts {} } else { @block(@levels.size - 1, 0) }
 }
 
-pub fn Sums.set(edit self, place: Size, tally: Tally) {
-  proved require place < 1 << 48 and tally.good <= 1 and tally.bad <= 1
+pub fn Sums.set(edit self, place: Size, counts: Counts) {
+  proved require place < 1 << 48 and counts.is_at_most(1)
 
   while place >= @room() { @levels.push([@total()]) }
 
-  var index = place, sum = tally
+  var index = place, sum = counts
   for level, edit blocks in @levels {
-    invariant sum.good <= 1 << level and sum.bad <= 1 << level
+    invariant sum.is_at_most(1 << level)
 
-    blocks.grow_to(index + 1, Tally {})
+    blocks.grow_to(index + 1, Counts {})
     blocks[index] = sum
-    sum = sum.plus(blocks.get(index ^ 1) else Tally {})
+    sum = sum.plus(blocks.get(index ^ 1) else Counts {})
     index /= 2
   }
 }
 
-// This keeps the levels, since growing them again would take time for every place, empty or not.
-pub fn Sums.clear(edit self) {
-  var start = 0
-  while @stretch(start, Tally {}).stop is some(place) {
-    decreases (1 << 48) - start
-
-    @set(place, Tally {})
-    start = place + 1
-  }
-}
-
-// Finds the longest stretch from `start` whose counts are within `most`.
-pub fn Sums.stretch(self, start: Size, most: Tally) -> Stretch {
-  claim result.counts.good <= most.good and result.counts.bad <= most.bad
+// Finds the longest stretch from `start` that fits, given its counts and its number of places. If
+// one doesn't fit, no longer one may.
+pub fn Sums.stretch(self, start: Size, fits: pure fn(Counts, Size) -> Bool) -> Stretch {
+  claim result.counts == (Counts {}) or any size: Size { fits(result.counts, size) }
   claim if result.stop is some(stop) { start <= stop < 1 << 48 }
 
-  var end = start, found = Tally {}, top = @levels.size
-
   // Take ever larger blocks until one doesn't fit, and then ever smaller ones from inside that.
-  for level in 0..@levels.size {
-    if (end >> level) % 2 == 1 and not @take_block(level, most, edit end, edit found) {
-      top = level
-      break
+  var end = start, counts = Counts {}, level = 0, is_growing = true
+  while level >= 0 and end < @room() {
+    if is_growing {
+      while level + 1 < @levels.size and (end >> level) % 2 == 0 { level += 1 }
     }
+
+    longer = counts.plus(@block(level, end >> level))
+    if fits(longer, end + (1 << level) - start) {
+      counts = longer
+      end += 1 << level
+    } else {
+      is_growing = false
+    }
+
+    if not is_growing { level -= 1 }
   }
 
-  for level in reverse 0..top { _ = @take_block(level, most, edit end, edit found) }
-  Stretch { counts: found, stop: if end < @room() { end } else { none } }
-}
-
-fn Sums.take_block(self, level: Size, most: Tally, edit end: Size, edit found: Tally) -> Bool {
-  proved require level < @levels.size
-
-  block = @block(level, end >> level)
-  if end >= @room() or block.good > most.good - found.good or block.bad > most.bad - found.bad {
-    return false
-  }
-
-  found = found.plus(block)
-  end += 1 << level
-  true
+  Stretch { counts, stop: if end < @room() { end } else { none } }
 }
 
 // How many places the last level covers.
 fn Sums.room(self) -> Size { (1 << @levels.size) / 2 }
 
-fn Sums.block(self, level: Size, index: Size) -> Tally {
-  @levels.get(level)?.get(index) else Tally {}
+fn Sums.block(self, level: Size, index: Size) -> Counts {
+  @levels.get(level)?.get(index) else Counts {}
+}
+
+pub spec fn Counts.is_at_most(self, most: Int) -> Bool {
+  @good <= most and @bad <= most and @closed <= most
 }

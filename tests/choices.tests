@@ -19,6 +19,7 @@ type Model {
   // The tally that each class was last given by hand, and whether each verdict since was bad.
   set_by_hand: Map<Text, Tally> = Map(),
   verdicts: Map<Int, Bool> = Map(),
+  awaited: Set<Int> = Set(),
   waiting: List<Int> = [],
   // The groups that hold a bad item and are still to be split or confirmed, oldest first.
   suspects: List<List<Int>> = [],
@@ -42,6 +43,7 @@ fn Model.fail_chance(self, items: [Int]) -> F64 {
 
 fn Model.submit(edit self, class: Str) {
   @planner.submit("{@classes.size}", class)
+  @awaited.add(@classes.size)
   @waiting.push(@classes.size)
   @classes.push(class)
 }
@@ -67,6 +69,8 @@ fn Model.withdraw(edit self, pick: Int) {
   }
 
   @waiting.retain(other => other != item)
+  @awaited.retain(other => other != item)
+  if @tallies.has(@classes[item]) { @tallies[@classes[item]] = @count(@classes[item]) }
   expect @planner.tallies() == @tallies
 }
 
@@ -139,6 +143,7 @@ fn Model.finish_test(edit self, pick: Int, has_failed: Bool) {
   expect verdicts.map(verdict => (verdict.item, verdict.finding == :bad))
     == found.map(((item, is_bad)) => ("{item}", is_bad))
   for (item, is_bad) in found { @verdicts[item] = is_bad }
+  @awaited.retain(item => not @verdicts.has(item))
   for class in Set.of(found.map(((item, _)) => @classes[item])) { @tallies[class] = @count(class) }
 
   expect @planner.tallies() == @tallies
@@ -148,9 +153,19 @@ fn Model.finish_test(edit self, pick: Int, has_failed: Bool) {
 // Counts a class's verdicts in the order that its items were submitted.
 fn Model.count(self, class: Str) -> Tally {
   var tally = @set_by_hand.get(class) else Tally {}
-  for item, its_class in @classes {
-    if its_class != class { continue }
+  var is_ahead = false, has_provisional = false, passed = 0
+  items = List.filled_by(@classes.size, item => item).filter(item => @classes[item] == class)
+  for at, item in items {
+    if @awaited.has(item) {
+      is_ahead = true
+      if not has_provisional { continue }
+      passed += 1
+      later = items[at..].filter_map(other => @verdicts.get(other))
+      if later.size < 64 * passed and later.count(is_bad => is_bad) < 32 { break }
+    }
+
     is_bad = @verdicts.get(item) else continue
+    has_provisional = is_ahead
     if tally.bad >= 32 { tally = Tally { good: tally.good / 2, bad: tally.bad / 2 } }
     if is_bad { tally.bad += 1 } else { tally.good += 1 }
   }

@@ -1,4 +1,6 @@
 // Checks that a class's rate is true, however many pools are out and in whatever order they return.
+import random
+
 import pooling { Planner, Pool, Tally, Verdict }
 
 const all = Int.max_value()
@@ -17,12 +19,14 @@ type Lab {
   rounds: List<Round> = [],
 }
 
+fn Lab.submit(edit self, is_bad: Bool) {
+  @submitted += 1
+  @planner.submit("{@submitted}", "sample")
+  if is_bad { @bad.add("{@submitted}") }
+}
+
 fn Lab.submit_batch(edit self, percent_bad: Int) {
-  for _ in 0..20_000 {
-    @submitted += 1
-    @planner.submit("{@submitted}", "sample")
-    if @submitted % (100 / percent_bad) == 0 { @bad.add("{@submitted}") }
-  }
+  for at in 1..=20_000 { @submit(is_bad: at % (100 / percent_bad) == 0) }
 }
 
 fn Lab.maybe_restart(edit self) {
@@ -114,4 +118,36 @@ test "a pool that stays out doesn't stop its class from learning" {
   tests = lab.test_batch(1)
   if lab.most_out == 1 { expect tests <= 2400 }
   for percent_bad in [10, 1] { _ = lab.test_batch(percent_bad) }
+}
+
+// Its bad items are drawn, since one pool at a time can fall into step with evenly spaced ones.
+fn lab_after_two_batches(most_out: Int, true_rate: F64) -> Lab {
+  var lab = Lab { most_out }, rng = random.new(1)
+  for _ in 0..2 {
+    lab.rounds.clear()
+    for _ in 0..20_000 { lab.submit(is_bad: rng.chance(true_rate)) }
+    _ = lab.test_all()
+  }
+
+  lab
+}
+
+test "the rate is about right while pools are still out, and so they cost few extra tests" {
+  true_rate = each(0.01, 0.1, 0.25)
+  rounds = lab_after_two_batches(96, true_rate).rounds
+  rates = rounds.map(round => round.rate).sorted_by(rate => rate)
+  expect 0.65 * true_rate <= rates[rates.size / 2] <= 1.25 * true_rate
+  expect 100 * rounds.sum(round => round.pools.size)
+    <= 103 * lab_after_two_batches(1, true_rate).rounds.size
+}
+
+test "several pools that stay out don't stop a mended class from learning" {
+  var planner = Planner.new(16)
+  planner.set_tally("sample", Tally { good: 10, bad: 10 })
+  for at in 0..1000 { planner.submit("{at}", "sample") }
+  while planner.next_pool() is some(pool) {
+    if pool.number is not 0 | 2 | 4 { _ = planner.report(pool, :passed) }
+  }
+
+  expect planner.tallies()["sample"] == Tally { good: 1007, bad: 10 }
 }

@@ -151,3 +151,15 @@ test "an item can be withdrawn from a save that's older than withdrawing" {
   expect planner.next_pool() == pool_of(1, "d")
   expect planner.report(pool_of(0, "a b"), :passed) == good("a b", 0)
 }
+
+test "verdicts that were held back for an item are counted when it's withdrawn" {
+  var planner = planner_of(2, "a b c d e f g h")
+  while planner.next_pool() is not none {}
+  for pool in [pool_of(1, "c d"), pool_of(3, "g h")] { _ = planner.report(pool, :passed) }
+  for pool in [pool_of(0, "a b"), pool_of(2, "e f")] { _ = planner.report(pool, :failed) }
+  expect planner.tallies()["code"] == Tally { good: 2 }
+  if each(false, true) { restart(edit planner) }
+
+  for item in "a b e f".words() { planner.withdraw(item) }
+  expect planner.tallies()["code"] == Tally { good: 4 }
+}
