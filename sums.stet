@@ -60,6 +60,8 @@ pub fn Sums.stretch(self, start: Size, fits: pure fn(Counts, Size) -> Bool) -> S
   // Take ever larger blocks until one doesn't fit, and then ever smaller ones from inside that.
   var end = start, counts = Counts {}, level = 0, is_growing = true
   while level >= 0 and end < @room() {
+    decreases (Int(is_growing), if is_growing { (1 << 49) - end } else { level + 1 })
+
     if is_growing {
       while level + 1 < @levels.size and (end >> level) % 2 == 0 { level += 1 }
     }
