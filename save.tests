@@ -30,6 +30,17 @@ fn save_with_withdrawals() -> Save {
   Save.read(planner.save()) else panic("a save can be read")
 }
 
+// Items b and d have their verdicts, ahead of a and c, whose pools are out.
+fn save_with_early_verdicts() -> Save {
+  var planner = Planner.new(1)
+  for item in "a b c d".words() { planner.submit(item, "code") }
+  while planner.next_pool() is not none {}
+  pools = planner.unreported_pools()
+  _ = planner.report(pools[1], :passed)
+  _ = planner.report(pools[3], :failed)
+  Save.read(planner.save()) else panic("a save can be read")
+}
+
 type Forgery =
   | undecided_twice
   | decided_and_undecided
@@ -192,7 +203,7 @@ fn check_rules(take planner: Planner, record: Record) {
 }
 
 test "contents with any one byte forged are refused, or keep the rules" {
-  contents = bytes.encode(each(busy_save(), save_with_withdrawals()))
+  contents = bytes.encode(each(busy_save(), save_with_withdrawals(), save_with_early_verdicts()))
   for at in 0..contents.size {
     var changed = copy contents
     for byte in 0..256 {

@@ -141,6 +141,19 @@ test "the rate is about right while pools are still out, and so they cost few ex
     <= 103 * lab_after_two_batches(1, true_rate).rounds.size
 }
 
+test "a tally that's set by hand replaces the verdicts that came ahead of an older item's too" {
+  var planner = Planner.new(1)
+  for at in 0..4 { planner.submit("{at}", "sample") }
+  while planner.next_pool() is not none {}
+  pools = planner.unreported_pools()
+  for at in [1, 3] { _ = planner.report(pools[at], :failed) }
+
+  planner.set_tally("sample", Tally { good: 50 })
+  if each(false, true) { planner = Planner.restore(planner.save()) }
+  for at in [2, 0] { _ = planner.report(pools[at], :passed) }
+  expect planner.tallies()["sample"] == Tally { good: 52 }
+}
+
 test "several pools that stay out don't stop a mended class from learning" {
   var planner = Planner.new(16)
   planner.set_tally("sample", Tally { good: 10, bad: 10 })

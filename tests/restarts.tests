@@ -196,3 +196,19 @@ test "a save that counted a verdict ahead of an older item keeps its tally" {
   expect planner.tallies() == Map<Text, Tally>.of_pairs([("code", Tally { good: 4 })])
   expect planner.next_pool() == Pool { number: 2, items: ["e", "f"] }
 }
+
+// The first version that counted in the order submitted wrote this, so never write it again. Its
+// class was set to 300 good and 2 bad. Pools 0, 2 and 4 are out, which are a and b, e and f, and i
+// and j. Items c and d are good and in the tally, while g is good and h is bad, but held back.
+const with_early_verdicts: [u8] = embed "with_early_verdicts.hex"
+
+test "a save with verdicts ahead of older items is still read" {
+  var planner = restore_from_hex(with_early_verdicts)
+  var tallies: List<Tally> = [planner.tallies()["code"]]
+  for pool in planner.unreported_pools() {
+    _ = planner.report(pool, :passed)
+    tallies.push(planner.tallies()["code"])
+  }
+
+  expect tallies.map(tally => (tally.good, tally.bad)) == [(302, 2), (305, 3), (307, 3), (309, 3)]
+}
