@@ -41,11 +41,11 @@ demo/main.stet is a longer example, of a merge queue. For Python, `stet build --
 | `undecided_items()` | Lists those items, with their classes, in the order submitted. |
 | `verdicts_after(count)` | Lists the verdicts after the first `count`, in the order that reports returned them. Its time depends only on how many it returns. |
 | `rate(class)` | Estimates the chance that an item of the class is bad. |
-| `tallies()`, `set_tally(class, tally)` | Get and set the counts behind the rates, to carry them over to a new planner or to start from what you know. |
+| `tallies()`, `set_tally(class, tally)` | Get and set the counts behind the rates, to carry them over to a new planner or to start from what you know. It's best to do that between batches, as "How it learns" explains. |
 | `save()` | Returns all that the planner knows, as bytes for you to store. |
 | `Planner.restore(saved)` | Makes a planner that carries on from a save. It refuses bytes that it can't read as one (`unreadable_save`, with their size). |
 
-A planner lives in memory. It keeps every verdict, every withdrawn name, and the items of every reported pool, until you drop it. A million items take about 3 seconds and 350 to 650 MB, with names of up to 40 characters. Pools of thousands that fail again and again can take gigabytes, which a lower size limit prevents.
+A planner lives in memory. It keeps every verdict, every withdrawn name, and the items of every reported pool, until you drop it. A million items take about 3 seconds and 350 to 650 MB, with names of up to 40 characters, and about 70 MB more with several pools out. Pools of thousands that fail again and again can take gigabytes, which a lower size limit prevents.
 
 ## Withdrawing
 A withdrawn item is in no later pool, never gets a verdict, counts for nothing in its class, and is in neither list. Its name stays taken. Withdrawing it again changes nothing, so it's safe to retry. If its pool is out, try again after you report that, unless the report gives it a verdict.
@@ -55,7 +55,7 @@ A suspect is an item of a failed pool that's still held for a split or a confirm
 Withdrawing half of a million items takes about 2 seconds, whether they're waiting or suspects. A refusal takes about a microsecond, however large the pools are.
 
 ## Saving and restarting
-A save can be restored in any process, from any language, as often as you like, and later versions will read it too. Versions from before `withdraw` refuse this one's saves, even those with no withdrawals. The restored planner answers every call as the saved one would have, so a pool that was out can still be reported. Saving changes nothing, and the same calls give the same bytes.
+A save can be restored in any process, from any language, as often as you like, and later versions will read it too. Earlier versions refuse this one's saves. Theirs restore with the tallies that they had, so a rate that was wrong stays so until it fades or you set it. The restored planner answers every call as the saved one would have, so a pool that was out can still be reported. Saving changes nothing, and the same calls give the same bytes.
 
 To miss no verdict, wherever your program stops, store a count of the verdicts that you've dealt with, and keep to this order. On a restart, restore the latest save, read the count, and begin at step 3.
 1. Submit and withdraw items, report results and take pools. Don't start those tests yet, or act on the verdicts that `report` returns.
@@ -65,7 +65,7 @@ To miss no verdict, wherever your program stops, store a count of the verdicts t
 
 If you stop between acting and storing the count, you'll get that verdict again, so make acting safe to repeat, or store the count in the same transaction. Never act on a verdict that isn't in a stored save: after a restart, another could take its place in the list, and your count would skip that one.
 
-A restored planner knows nothing that happened after its save. So if you start a test sooner than step 3, or start over with a new planner, a late result may have the number of another pool. It's refused unless it has the same items too. Items are known only by name, so give a mended item a new name across a restart as well.
+A restored planner knows nothing that happened after its save. So if you start a test sooner than step 3, or start over with a new planner, a late result may have the number of another pool. It's refused unless it has the same items too, and then it's accepted, since nothing tells the two apart. Items are known only by name, so give a mended item a new name across a restart as well.
 
 **Size and time.** A save holds the whole history, so on a large planner, do many calls in step 1 for each save. These are for a million items in ten classes, 3% of them bad, with a limit of 64, from Python. While it saves, the process can need nearly twice its usual memory.
 
@@ -76,14 +76,25 @@ A restored planner knows nothing that happened after its save. So if you start a
 | 40 characters | all waiting | 50 MB | 0.4 s | 1.3 s |
 | 40 characters | all decided | 135 MB | 0.9 s | 0.6 s |
 
-**Damage.** `restore` refuses bytes that are empty, cut short, added to, changed in any one byte, not a save, or in a format that this version doesn't know. It also refuses a save that records a pool of one item, if that item lacks the verdict that this pool gave. It can't spot every forgery, since anyone can work out the checksum. A forgery that it accepts still keeps a planner's rules, but may hold tests that you never ran, so keep saves where only you can write. Whatever the bytes, restoring takes time and memory in proportion to their size. The saves above take 5 to 22 times their size in memory, and the most that was measured is about 80 times, for names of three characters that each have their own class.
+**Damage.** `restore` refuses bytes that are empty, cut short, added to, changed in any one byte, not a save, or in a format that this version doesn't know. It also refuses a save that records a pool of one item, if that item lacks the verdict that this pool gave. It can't spot every forgery, since anyone can work out the checksum. A forgery that it accepts still keeps a planner's rules, but may hold tests that you never ran, so keep saves where only you can write. Whatever the bytes, restoring takes time and memory in proportion to their size. The saves above take 4 to 26 times their size in memory, and the most that was measured is about 110 times, for names of three characters that each have their own class.
 
 ## How it chooses
-- **Rates.** A new class starts at 10% bad. Each verdict moves its class's rate, and old verdicts fade. A class learns nothing from the others, so use a few broad classes, or set a tally for each, and don't give each item a class of its own. 20,000 items that were 60% bad, each of its own class, took about 41,000 tests, which is twice as many as not pooling.
+- **Rates.** A new class starts at 10% bad. Verdicts move their class's rate, and old ones fade, as "How it learns" says. A class learns nothing from the others, so use a few broad classes, or set a tally for each, and don't give each item a class of its own. 20,000 items that were 60% bad, each of its own class, took about 41,000 tests, which is twice as many as not pooling.
 - **Pools.** A pool starts with the oldest waiting item. The safest ones join it until it's about as likely to fail as to pass, or is full. A waiting item whose class is at 38.2% or more is tested alone, since pooling can't save tests there. If it's already in a pool that failed, that pool is split as usual.
 - **Splits.** A failed pool is cut where its first bad item is as likely to be on either side, and the first half is tested, ahead of any new pool. If that passes, the bad item is in the other half, which is split in turn. If it fails, it's split again, and the other half returns to its old place in the queue.
 - **Verdicts.** An item is good once a pool that held it passes. It's bad once a pool that held it has failed and everything else in that pool has been cleared. So unless you turn confirming on, a flake in a shared pool, or two items that only fail together, can get a good item called bad.
 - **Confirming.** With this on, a last suspect that hasn't failed alone gets no verdict yet, and counts for nothing in its class. It's proposed as a pool of its own, which takes its turn among the splits, ahead of any new pool. It's bad if that fails and good if it passes, and the verdict names only that pool. An item that has just failed alone is still bad at once.
+
+## How it learns
+A class's tally counts its verdicts in the order that their items were submitted, whatever order you report them in. While it has 32 bad verdicts or more, each one that's counted first halves both counts, which is how old verdicts fade. So once every item has its verdict, truthful tests leave exactly the tally that one pool at a time would have.
+
+With several pools out, a verdict can come early, while an older item of its class is undecided. Early verdicts are mostly good ones, since bad items take longer to find. So for the time being, the tally passes over only some undecided items, and holds back the verdicts after the first one that it can't:
+- It passes over those that are older than every early verdict, so a pool that stays out doesn't stop a class from learning.
+- Of the rest, it passes over the nth if at least 64 × n verdicts, or 32 bad ones, are for later items.
+
+Each new verdict is then counted at its own place, so a report can raise or lower either count by more than its own verdicts, or leave both alone. Withdrawing an item can release the verdicts that it held back. While there are over 256 early bad verdicts, the tally skips the oldest, which have all but faded.
+
+`set_tally` replaces all of a class's verdicts so far, including those that are held back, and later ones are counted on top. Partway through a batch with many pools out, the items that are left are mostly the suspect ones, so the rate will end too high. The same goes for an earlier version's save from such a moment, and for tallies that you carry over then. `save` has no such problem.
 
 ## Whether to confirm
 Confirming costs one more test for each last suspect, and that item's verdict waits for it. In runs by hand of 20,000 items, with 3% bad, a limit of 16, and 2% of clean pools failing anyway, it took 7% more tests, and the good items that were called bad fell from about 44 to 10.
@@ -124,16 +135,16 @@ These hold for any order of calls, with any number of pools out at once, and wit
 **Withdrawals**
 - A withdrawn item is in no later pool and never gets a verdict. It stays withdrawn, its name stays taken, and withdrawing it again changes nothing.
 - Deciding to refuse one takes steps in proportion to the item's name, whatever the planner holds, if a lookup by name does.
-- A withdrawal drops just that item. It changes no tally, verdict, reported pool or pool that's out.
+- A withdrawal drops just that item. It changes no verdict, reported pool, pool that's out or other class's tally. That its own class's tally only changes by verdicts that were held back is only tested.
 - Items that were waiting still wait, and just the suspects that were held with the withdrawn one join them. Each keeps its class and its place in the order submitted. That the other splits and confirmations keep their turns is only tested.
 
 **Tallies**
-- A new planner has no tallies. Only `set_tally`, or a `report` that gives a verdict, changes them.
+- A new planner has no tallies. Only `set_tally`, a withdrawal, or a `report` that gives a verdict, changes them.
 - `set_tally` replaces one class's tally, and touches no other tally, pool or verdict.
-- Counting a verdict adds one to its class's good or bad count. It first halves both if there are 32 bad ones or more, or if the good count can't grow. That `report` counts each verdict once, in the right class and as the right kind, is only tested.
+- Counting a verdict adds one to its class's good or bad count. It first halves both if there are 32 bad ones or more, or if the good count can't grow. That each verdict is counted once, in the right class, as the right kind and in the order submitted, is only tested.
 
 **Saves**
-- Every save can be restored by the version that wrote it. The restored planner has the same limit, confirming, tallies, verdicts, withdrawn names, reported pools, pools that are out, splits, confirmations and numbering. It has the same undecided items, with the same classes and in the same order. That it then picks the same pools is only tested.
+- Every save can be restored by the version that wrote it. The restored planner has the same limit, confirming, tallies, verdicts, withdrawn names, reported pools, pools that are out, splits, confirmations and numbering. It has the same undecided items, with the same classes and in the same order. That it then counts early verdicts in the same way, and picks the same pools, is only tested.
 - `restore` refuses a save that's cut short, added to at the end or changed in any one byte.
 - `restore` checks whatever bytes you give it. If it accepts them, each verdict in them follows from the tests in them, and the planner keeps all of these rules from then on. A forged save may still have a past that couldn't have happened, such as a pool of several items that failed and was never split.
 
@@ -147,6 +158,7 @@ A size limit has to be at least 1, and a count at least 0. Their types check tha
 
 ## What's only tested
 - **The choices.** That's the rate that a class's counts give, which items follow the first into a pool and how many, where a split is cut, and the turn that each split or confirmation takes, with or without withdrawals. A slip there costs tests, and can't make a verdict wrong. tests/choices.tests checks each pool, cut and rate against a plain model of "How it chooses", and the queue is also compared with a plain list.
+- **The learning.** tests/orders.tests draws schedules with many pools out, and compares their tallies with those of one pool at a time, with and without pools that never return. tests/learning.tests checks rates against the true ones, during batches of 20,000 and after them. history.tests and tests/choices.tests check the counts after each call against plain models of "How it learns".
 - **The savings.** In simulated runs of 20,000 items, the planner uses within 10% of the fewest tests that any method could average. Those runs have one to three classes, at least 2% bad items overall, room for large pools, one pool out at a time, and confirming off. It does worse when it has less to learn from. At 0.5% bad, runs by hand took 2.2 times the fewest with 1,000 classes, and 3.6 times with every pool taken before any was reported.
-- **Restarts.** tests/restarts.tests gives the same calls to a planner that's restarted and one that isn't, and compares their answers and their saves. It also reads a save in the first format and one with withdrawals, which every later version has to pass. tests/stopping.tests follows the four steps above, and stops at random between them. save.tests tries forgeries, including some that are made to cost time or memory.
+- **Restarts.** tests/restarts.tests gives the same calls to a planner that's restarted and one that isn't, and compares their answers and their saves. It also reads a save in the first format, one with withdrawals and one with early verdicts, which every later version has to pass. tests/stopping.tests follows the four steps above, and stops at random between them. save.tests tries forgeries, including some that are made to cost time or memory.
 - **The rest.** That's the order of a report's verdicts and of `unreported_pools`, that the latter lists each pool only once, and the calls from Python. The times and memory above were measured by hand. Restoring and saving were also tried by hand from C, Go and Rust, and withdrawing from Go and Rust. The JavaScript, Wasm, Swift and Kotlin packages build with these calls, but haven't been run.
