@@ -23,7 +23,7 @@
 18. In any planner, restored or not, an item that was reported alone has the verdict that this test gave.
 19. Once every item has its verdict, truthful tests leave each class with about the rate that they would have with one pool out at a time.
 20. Old verdicts fade even with pools out from start to end, and one pool that stays out doesn't stop a class from learning.
-21. A refusal is quick, however large the pools are.
+21. Refusing a withdrawal is quick, however large the pools are.
 
 ## Other rules that a user would notice
 - Counts are halved at 32 bad verdicts even in a tally that was set by hand.

@@ -118,6 +118,8 @@ pub fn Queue.take_pool(edit self, limit: Int) -> List<Text> {
 
   while items.size < limit {
     invariant was_taken(old self, self, items) and keeps_risks(old self, self)
+
+    // The oldest item stays first, whatever joins it.
     invariant items.size >= 1 and (old self).is_oldest(items[0])
 
     safest = @fronts.safest_class() else break
