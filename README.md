@@ -52,7 +52,7 @@ A withdrawn item is in no later pool, never gets a verdict, counts for nothing i
 
 A suspect is an item of a failed pool that's still held for a split or a confirmation. That includes the untested half of a split, while the first half is out. A suspect that you withdraw may have been the bad one, so any that were held with it go back to their old places in the queue, at once and with no verdict. A pool that's out stays as it is, and the other splits and confirmations keep their order.
 
-Withdrawing half of a million items takes about 2 seconds, whether they're waiting or suspects. A refusal takes about a microsecond, however large the pools are.
+Withdrawing half of a million items takes about 2 seconds, whether they're waiting or suspects. A refusal takes a few microseconds at most, however large the pools are.
 
 ## Saving and restarting
 A save can be restored in any process, from any language, as often as you like, and later versions will read it too. Earlier versions refuse this one's saves. Theirs restore with the tallies that they had, so a rate that was wrong stays so until it fades or you set it. The restored planner answers every call as the saved one would have, so a pool that was out can still be reported. Saving changes nothing, and the same calls give the same bytes.
@@ -134,7 +134,6 @@ These hold for any order of calls, with any number of pools out at once, and wit
 
 **Withdrawals**
 - A withdrawn item is in no later pool and never gets a verdict. It stays withdrawn, its name stays taken, and withdrawing it again changes nothing.
-- Deciding to refuse one takes steps in proportion to the item's name, whatever the planner holds, if a lookup by name does.
 - A withdrawal drops just that item. It changes no verdict, reported pool, pool that's out or other class's tally. That its own class's tally only changes by verdicts that were held back is only tested.
 - Items that were waiting still wait, and just the suspects that were held with the withdrawn one join them. Each keeps its class and its place in the order submitted. That the other splits and confirmations keep their turns is only tested.
 
@@ -161,4 +160,5 @@ A size limit has to be at least 1, and a count at least 0. Their types check tha
 - **The learning.** tests/orders.tests draws schedules with many pools out, and compares their tallies with those of one pool at a time, with and without pools that never return. tests/learning.tests checks rates against the true ones, during batches of 20,000 and after them. history.tests and tests/choices.tests check the counts after each call against plain models of "How it learns".
 - **The savings.** In simulated runs of 20,000 items, the planner uses within 10% of the fewest tests that any method could average. Those runs have one to three classes, at least 2% bad items overall, room for large pools, one pool out at a time, and confirming off. It does worse when it has less to learn from. At 0.5% bad, runs by hand took 2.2 times the fewest with 1,000 classes, and 3.6 times with every pool taken before any was reported.
 - **Restarts.** tests/restarts.tests gives the same calls to a planner that's restarted and one that isn't, and compares their answers and their saves. It also reads a save in the first format, one with withdrawals and one with early verdicts, which every later version has to pass. tests/stopping.tests follows the four steps above, and stops at random between them. save.tests tries forgeries, including some that are made to cost time or memory.
+- **Quick refusals.** test/refusals.stet times refusals of `submit`, `withdraw` and `report` during a split of 500,000 items.
 - **The rest.** That's the order of a report's verdicts and of `unreported_pools`, that the latter lists each pool only once, and the calls from Python. The times and memory above were measured by hand. Restoring and saving were also tried by hand from C, Go and Rust, and withdrawing from Go and Rust. The JavaScript, Wasm, Swift and Kotlin packages build with these calls, but haven't been run.

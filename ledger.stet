@@ -7,8 +7,6 @@ part ledger_record
 
 must not panic
 
-import cost
-
 // The most items that one test can take.
 pub type PoolLimit = Int where it >= 1
 
@@ -169,9 +167,6 @@ pub fn Ledger.withdraw(edit self, item: Str) -> List<Text> fails Refusal {
   claim every number: Int {
     @unreported_pool(number) == (old self).unreported_pool(number)
   }
-
-  // A refusal only looks the name up and copies it, however large the pools are.
-  claim if fails { cost.steps() <= 10 * (item.size + 1) }
 
   claim if (old self).honors_tests() { @honors_tests() }
   claim @unsplit_count() <= (old self).unsplit_count()

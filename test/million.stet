@@ -4,8 +4,6 @@ import random
 import pooling { Planner, Pool, Tally }
 
 data WrongVerdicts { title: Text }
-data WrongRefusals { title: Text }
-data TooSlow { title: Text }
 
 // `testers` is how many pools are out at once. They're reported in a random order, and half of
 // them with their items shuffled. The planner is restarted halfway through, and again at the end.
@@ -77,31 +75,6 @@ fn check_withdrawing(title: Str, items: Int, classes: Int, limit: Int, are_suspe
   }
 }
 
-// Tries to withdraw the oldest half of a huge pool that failed, while most of that half is out.
-fn check_refusing(title: Str, in_reverse: Bool) {
-  var planner = Planner.new(1_000_000), names = List.filled_by(500_000, at => "item {at}")
-  planner.set_tally("code", Tally { good: 1_000_000 })
-  for name in names { planner.submit(name, "code") }
-  _ = planner.report(planner.next_pool() else panic("items wait"), :failed)
-  half = planner.next_pool() else panic("the pool is split")
-  if half != (Pool { number: 1, items: names[..234_416] }) { fail WrongRefusals { title } }
-
-  names.truncate(250_000)
-  if in_reverse { names.reverse() }
-  started = Clock.monotonic()
-  var refused = List<Text>()
-  for name in names {
-    planner.withdraw(name) catch :item_in_pool(1) { refused.push(name) }
-
-    // All of them take a fraction of a second, so this leaves room for a slow machine.
-    if Clock.monotonic() - started > 10s { fail TooSlow { title } }
-  }
-
-  Console.print("{title}: refused {refused.size} items in {Clock.monotonic() - started}")
-  if in_reverse { refused.reverse() }
-  if refused != half.items or planner.undecided_count() != 484_416 { fail WrongRefusals { title } }
-}
-
 fn restart(title: Str, edit planner: Planner) {
   started = Clock.monotonic()
   saved = planner.save()
@@ -129,6 +102,4 @@ fn main() {
   check_withdrawing("many lines", items: 200_000, classes: 100_000, limit: 64)
   check_withdrawing("many splits", items: million, classes: 1, limit: 2, are_suspects: true)
   check_withdrawing("one split", items: million, classes: 1, limit: million, are_suspects: true)
-  check_refusing("newest first", in_reverse: true)
-  check_refusing("oldest first", in_reverse: false)
 }
