@@ -45,6 +45,8 @@ demo/main.stet is a longer example, of a merge queue. For Python, `stet build --
 | `save()` | Returns all that the planner knows, as bytes for you to store. |
 | `Planner.restore(saved)` | Makes a planner that carries on from a save. It refuses bytes that it can't read as one (`unreadable_save`, with their size). |
 
+Items are known only by their names. By the toolchain's guide, half of a surrogate pair from JavaScript becomes U+FFFD, so two such names could be taken for one. This hasn't been run.
+
 A planner lives in memory. It keeps every verdict, every withdrawn name, and the items of every reported pool, until you drop it. A million items take about 3 seconds and 350 to 650 MB, with names of up to 40 characters, and about 70 MB more with several pools out. Pools of thousands that fail again and again can take gigabytes, which a lower size limit prevents.
 
 ## Withdrawing
@@ -86,7 +88,9 @@ A restored planner knows nothing that happened after its save. So if you start a
 - **Confirming.** With this on, a last suspect that hasn't failed alone gets no verdict yet, and counts for nothing in its class. It's proposed as a pool of its own, which takes its turn among the splits, ahead of any new pool. It's bad if that fails and good if it passes, and the verdict names only that pool. An item that has just failed alone is still bad at once.
 
 ## How it learns
-A class's tally counts its verdicts in the order that their items were submitted, whatever order you report them in. While it has 32 bad verdicts or more, each one that's counted first halves both counts, which is how old verdicts fade. So once every item has its verdict, truthful tests leave exactly the tally that one pool at a time would have.
+A class's tally counts its verdicts in the order that their items were submitted, whatever order you report them in. While it has 32 bad verdicts or more, each one that's counted first halves both counts, which is how old verdicts fade. That goes for a tally that was set by hand too. Both counts are also halved when the good count is the largest Int, which only a tally set by hand can reach.
+
+So once every item has its verdict, truthful tests leave exactly the tally that one pool at a time would have. That doesn't cover a tally that's set partway through a batch, or an earlier version's save from such a moment.
 
 With several pools out, a verdict can come early, while an older item of its class is undecided. Early verdicts are mostly good ones, since bad items take longer to find. So for the time being, the tally passes over only some undecided items, and holds back the verdicts after the first one that it can't:
 - It passes over those that are older than every early verdict, so a pool that stays out doesn't stop a class from learning.
