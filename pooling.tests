@@ -1,22 +1,4 @@
-fn planner_of(limit: PoolLimit, items: [Text], confirms: Bool = false) -> Planner {
-  var planner = Planner.new(limit, confirm_last_suspect: confirms)
-  for item in items { planner.submit(item, "code") }
-  planner
-}
-
-// A pool as a caller would rebuild it from their own records.
-fn pool_of(number: Int, items: Str) -> Pool {
-  Pool { number, items: items.words().map(item => copy item) }
-}
-
-// Takes the next pool, which has to be this one, and reports it.
-fn Planner.run(edit self, number: Int, items: Str, outcome: Outcome) -> List<Verdict> {
-  expect @next_pool() == pool_of(number, items)
-  @report(pool_of(number, items), outcome)
-}
-
-// Saves the planner, and goes on with one that's restored from that.
-fn Planner.restart(edit self) { self = Planner.restore(@save()) }
+import ./tests/helpers { of_code, planner_of, pool_of, restart, run }
 
 // Tests one pool at a time until none is left, and returns them all, as in ["a b", "a"].
 fn Planner.test_all(edit self, bad: [Text]) -> List<Text> {
@@ -36,21 +18,21 @@ test "an empty planner has nothing to propose or to say" {
 }
 
 test "a failed pool is halved until its bad item is found" {
-  var planner = planner_of(4, ["a", "b", "c", "d"])
+  var planner = planner_of(4, "a b c d")
   expect planner.test_all(["d"]) == ["a b c d", "a b", "c"]
   expect planner.verdict("a") == Verdict { item: "a", finding: :good, tests: [1] }
   expect planner.verdict("d") == Verdict { item: "d", finding: :bad, tests: [0, 1, 2] }
   expect planner.reported(1) == Test { items: ["a", "b"], outcome: :passed }
 }
 
-const the_four: List<Text> = ["login", "search", "export", "billing"]
+const the_four = "login search export billing"
 
 test "a last suspect is bad at once, unless confirming was asked for" {
   var planner = Planner.new(8)
-  for item in the_four { planner.submit(item, "code") }
-  _ = planner.run(0, "login search export billing", :failed)
-  _ = planner.run(1, "login search", :passed)
-  expect planner.run(2, "export", :passed) == [
+  for item in the_four.words() { planner.submit(item, "code") }
+  _ = run(edit planner, 0, "login search export billing", :failed)
+  _ = run(edit planner, 1, "login search", :passed)
+  expect run(edit planner, 2, "export", :passed) == [
     Verdict { item: "export", finding: :good, tests: [2] },
     Verdict { item: "billing", finding: :bad, tests: [0, 1, 2] },
   ]
@@ -65,28 +47,30 @@ test "with confirming, a last suspect is undecided until its own test decides" {
   )
 
   var planner = planner_of(8, the_four, confirms: true)
-  _ = planner.run(0, "login search export billing", :failed)
-  _ = planner.run(1, "login search", :passed)
-  expect planner.run(2, "export", :passed)
+  _ = run(edit planner, 0, "login search export billing", :failed)
+  _ = run(edit planner, 1, "login search", :passed)
+  expect run(edit planner, 2, "export", :passed)
     == [Verdict { item: "export", finding: :good, tests: [2] }]
   expect planner.undecided_count() == 1 and planner.verdict("billing") is none
   expect planner.tallies()["code"] == Tally { good: 3, bad: 0 }
   expect planner.report(pool_of(3, "billing"), outcome) fails :unknown_pool(3)
 
-  expect planner.run(3, "billing", outcome) == [Verdict { item: "billing", finding, tests: [3] }]
+  expect run(edit planner, 3, "billing", outcome)
+    == [Verdict { item: "billing", finding, tests: [3] }]
   expect planner.tallies()["code"] == tally and planner.next_pool() is none
 }
 
 test "with confirming, an item that has just failed alone isn't tested again" {
   var planner = planner_of(8, the_four, confirms: true)
-  _ = planner.run(0, "login search export billing", :failed)
-  _ = planner.run(1, "login search", :failed)
-  expect planner.run(2, "login", :failed) == [Verdict { item: "login", finding: :bad, tests: [2] }]
+  _ = run(edit planner, 0, "login search export billing", :failed)
+  _ = run(edit planner, 1, "login search", :failed)
+  expect run(edit planner, 2, "login", :failed)
+    == [Verdict { item: "login", finding: :bad, tests: [2] }]
   expect planner.next_pool() == pool_of(3, "search export")
 }
 
 test "a confirmation takes its turn among the splits, ahead of any new pool" {
-  var planner = planner_of(2, ["a", "b", "c", "d", "e", "f"], confirms: true)
+  var planner = planner_of(2, "a b c d e f", confirms: true)
   expect planner.next_pool() == pool_of(0, "a b") and planner.next_pool() == pool_of(1, "c d")
   _ = planner.report(pool_of(0, "a b"), :failed)
   expect planner.next_pool() == pool_of(2, "a")
@@ -101,33 +85,33 @@ test "a confirmation takes its turn among the splits, ahead of any new pool" {
 }
 
 test "with confirming, two items that only fail together are both cleared" {
-  var planner = planner_of(8, ["a", "b"], confirms: true)
-  _ = planner.run(0, "a b", :failed)
-  verdicts = planner.run(1, "a", :passed) + planner.run(2, "b", :passed)
+  var planner = planner_of(8, "a b", confirms: true)
+  _ = run(edit planner, 0, "a b", :failed)
+  verdicts = run(edit planner, 1, "a", :passed) + run(edit planner, 2, "b", :passed)
   expect verdicts.map(verdict => verdict.finding) == [Finding.good, Finding.good]
 }
 
 test "items that a split leaves uncertain go back ahead of later ones" {
-  var planner = planner_of(4, ["a", "b", "c", "d", "e", "f"])
+  var planner = planner_of(4, "a b c d e f")
   expect planner.test_all(["b"]) == ["a b c d", "a b", "a", "c d e", "f"]
 }
 
 test "a limit of one tests every item alone" {
-  var planner = planner_of(1, ["a", "b"])
+  var planner = planner_of(1, "a b")
   expect planner.test_all(["a"]) == ["a", "b"]
 }
 
 test "what's learned of a class changes the pools of its waiting items" {
-  var safe = planner_of(100, List.filled_by(200, n => "{n}"))
+  var safe = planner_of(100, List.filled_by(200, n => "{n}").join(" "))
   expect safe.test_all([]).map(pool => pool.words().count()) == [7, 16, 38, 91, 48]
 
   names = List.filled_by(20, n => "{n}")
-  var risky = planner_of(100, names)
+  var risky = planner_of(100, names.join(" "))
   expect risky.test_all(names).last_items(17) == names.last_items(17)
 }
 
 test "a split goes by risk, and not by the number of items" {
-  var planner = planner_of(8, List.filled_by(200, n => "{n}"))
+  var planner = planner_of(8, List.filled_by(200, n => "{n}").join(" "))
   _ = planner.test_all([])
 
   planner.submit("new", "unknown")
@@ -136,7 +120,7 @@ test "a split goes by risk, and not by the number of items" {
 }
 
 test "a tally applies to items that are already waiting" {
-  var planner = planner_of(4, ["a", "b", "c"])
+  var planner = planner_of(4, "a b c")
   planner.set_tally("code", Tally { good: 10, bad: 10 })
   expect planner.test_all([]) == ["a", "b", "c"]
 }
@@ -148,7 +132,7 @@ test "a class at 38.2% is tested alone, and one at 38.1% is pooled" {
   )
 
   // Two items at 38.2% would be too risky together anyway, so a safer one comes between them.
-  var planner = planner_of(4, ["a"])
+  var planner = planner_of(4, "a")
   planner.submit("b", "docs")
   planner.submit("c", "code")
   planner.set_tally("code", tally)
@@ -160,7 +144,7 @@ test "a class at 38.2% is tested alone, and one at 38.1% is pooled" {
 }
 
 test "a failed pool is still halved if its class has become risky since" {
-  var planner = planner_of(6, ["a", "b", "c"])
+  var planner = planner_of(6, "a b c")
   for item in ["d", "e", "f"] { planner.submit(item, "docs") }
   planner.set_tally("code", Tally { good: 100 })
   _ = planner.next_pool()
@@ -171,7 +155,7 @@ test "a failed pool is still halved if its class has become risky since" {
 }
 
 test "a tally replaces the counts of its own class, whether they were learned or set" {
-  var planner = planner_of(4, ["a", "b", "c"])
+  var planner = planner_of(4, "a b c")
   planner.submit("d", "docs")
   _ = planner.test_all(["c"])
 
@@ -185,7 +169,7 @@ test "a tally replaces the counts of its own class, whether they were learned or
 }
 
 test "a later planner starts from an earlier one's tallies" {
-  var earlier = planner_of(4, ["a", "b", "c"]), later = Planner.new(4)
+  var earlier = planner_of(4, "a b c"), later = Planner.new(4)
   _ = earlier.test_all(["c"])
   expect earlier.tallies() == Map<Text, Tally>.of_pairs([("code", Tally { good: 2, bad: 1 })])
 
@@ -194,7 +178,7 @@ test "a later planner starts from an earlier one's tallies" {
 }
 
 test "the largest and smallest tallies still lead to the right verdicts" {
-  var planner = planner_of(4, ["a", "b", "c", "d"])
+  var planner = planner_of(4, "a b c d")
   planner.set_tally("code", Tally { good: each(0, Int.max_value()), bad: each(0, Int.max_value()) })
   _ = planner.test_all(["c"])
   for item in ["a", "b", "c", "d"] {
@@ -203,17 +187,17 @@ test "the largest and smallest tallies still lead to the right verdicts" {
 }
 
 test "a late pass from before a restart doesn't clear an item that it never tested" {
-  var earlier = planner_of(8, ["login", "search"])
+  var earlier = planner_of(8, "login search")
   late = earlier.next_pool() else panic("two items wait")
 
-  var planner = planner_of(8, ["login", "search", "billing"])
+  var planner = planner_of(8, "login search billing")
   _ = planner.next_pool()
   expect planner.report(late, :passed) fails :wrong_items(0)
   expect planner.verdict("billing") is none
 }
 
 test "a report for other items changes nothing, and one in another order counts as proposed" {
-  var planner = planner_of(8, ["login", "search", "billing"])
+  var planner = planner_of(8, "login search billing")
   proposed = pool_of(0, "login search billing")
   expect planner.next_pool() == proposed
 
@@ -227,7 +211,7 @@ test "a report for other items changes nothing, and one in another order counts 
 }
 
 test "a report has to give a proposed number, and each of that pool's items once" {
-  var planner = planner_of(8, ["login", "search"])
+  var planner = planner_of(8, "login search")
   _ = planner.next_pool()
 
   outcome = each(Outcome.all)
@@ -240,7 +224,7 @@ test "a report has to give a proposed number, and each of that pool's items once
 }
 
 test "only a retry with the same items is told that it was already reported" {
-  var planner = planner_of(8, ["login", "search"])
+  var planner = planner_of(8, "login search")
   _ = planner.next_pool()
   _ = planner.report(pool_of(0, "login search"), :passed)
 
@@ -250,7 +234,7 @@ test "only a retry with the same items is told that it was already reported" {
 }
 
 test "a half's items don't include the other half, and a failure is split in the proposed order" {
-  var planner = planner_of(8, ["a", "b", "c", "d"])
+  var planner = planner_of(8, "a b c d")
   _ = planner.next_pool()
   _ = planner.report(pool_of(0, "d c b a"), :failed)
   expect planner.next_pool() == pool_of(1, "a b")
@@ -258,7 +242,7 @@ test "a half's items don't include the other half, and a failure is split in the
 }
 
 test "a refused call changes nothing" {
-  var planner = planner_of(2, ["a", "b", "c"]), untouched = planner_of(2, ["a", "b", "c"])
+  var planner = planner_of(2, "a b c"), untouched = planner_of(2, "a b c")
   expect planner.report(pool_of(0, "a b"), :passed) fails :unknown_pool(0)
   expect planner.submit("a", "other") fails :duplicate_item("a")
   expect planner.test_all(["b"]) == untouched.test_all(["b"])
@@ -269,12 +253,12 @@ test "a refused call changes nothing" {
 }
 
 test "the verdicts after a count are in the order that reports returned them" {
-  var planner = planner_of(2, ["a", "b", "c", "d"])
+  var planner = planner_of(2, "a b c d")
   expect planner.next_pool() == pool_of(0, "a b") and planner.next_pool() == pool_of(1, "c d")
   _ = planner.report(pool_of(1, "c d"), :passed)
   _ = planner.report(pool_of(0, "a b"), :failed)
-  _ = planner.run(2, "a", :passed)
-  if each(false, true) { planner.restart() }
+  _ = run(edit planner, 2, "a", :passed)
+  if each(false, true) { restart(edit planner) }
 
   last = Verdict { item: "b", finding: :bad, tests: [0, 2] }
   expect planner.verdicts_after(0) == [
@@ -290,10 +274,10 @@ test "the verdicts after a count are in the order that reports returned them" {
 }
 
 test "the undecided items are in the order submitted, whether waiting, in a pool or suspect" {
-  var planner = planner_of(4, ["f", "e", "d", "c", "b"])
+  var planner = planner_of(4, "f e d c b")
   planner.submit("a", "docs")
-  _ = planner.run(0, "f e d c", :failed)
-  _ = planner.run(1, "f e", :passed)
+  _ = run(edit planner, 0, "f e d c", :failed)
+  _ = run(edit planner, 1, "f e", :passed)
   expect planner.next_pool() == pool_of(2, "d")
   expect planner.undecided_items() == [
     Submission { item: "d", class: "code" },
@@ -314,15 +298,11 @@ test "a refusal says what was wrong" {
   expect "{Refusal.item_in_pool(7)}" == "the item is in pool 7, which hasn't been reported"
 }
 
-fn of_code(items: Str) -> List<Submission> {
-  items.words().map(item => Submission { item, class: "code" })
-}
-
 // Pool 0 failed, pool 1 passed, and pool 2 is out.
 fn planner_in_a_split() -> Planner {
   var planner = planner_of(8, the_four)
-  _ = planner.run(0, "login search export billing", :failed)
-  _ = planner.run(1, "login search", :passed)
+  _ = run(edit planner, 0, "login search export billing", :failed)
+  _ = run(edit planner, 1, "login search", :passed)
   expect planner.next_pool() == pool_of(2, "export")
   planner
 }
@@ -334,7 +314,8 @@ test "a restored planner finishes a split, and leaves the original as it was" {
   expect planner.undecided_items() == of_code("export billing")
   expect planner.tallies() == Map<Text, Tally>.of_pairs([("code", Tally { good: 2, bad: 0 })])
   expect planner.verdict("login") == Verdict { item: "login", finding: :good, tests: [1] }
-  expect planner.reported(0) == Test { items: the_four, outcome: :failed }
+  expect planner.reported(0)
+    == Test { items: ["login", "search", "export", "billing"], outcome: :failed }
   expect planner.submit("login", "code") fails :duplicate_item("login")
   expect planner.report(pool_of(1, "login search"), :passed) fails :already_reported(1)
   expect planner.report(pool_of(2, "export"), :passed) == [
@@ -346,13 +327,13 @@ test "a restored planner finishes a split, and leaves the original as it was" {
 }
 
 test "splits and confirmations keep their turns through a restart" {
-  var planner = planner_of(2, ["a", "b", "c", "d", "e", "f"], confirms: true)
+  var planner = planner_of(2, "a b c d e f", confirms: true)
   expect planner.next_pool() == pool_of(0, "a b") and planner.next_pool() == pool_of(1, "c d")
   _ = planner.report(pool_of(0, "a b"), :failed)
   expect planner.next_pool() == pool_of(2, "a")
   _ = planner.report(pool_of(1, "c d"), :failed)
   _ = planner.report(pool_of(2, "a"), :passed)
-  planner.restart()
+  restart(edit planner)
 
   for pool in [pool_of(3, "c"), pool_of(4, "b"), pool_of(5, "e f")] {
     expect planner.next_pool() == pool
@@ -364,26 +345,26 @@ test "splits and confirmations keep their turns through a restart" {
 }
 
 test "items keep their classes and their places in the queue through a restart" {
-  var planner = planner_of(4, ["a", "b", "c", "d", "e", "f"])
-  _ = planner.run(0, "a b c d", :failed)
-  _ = planner.run(1, "a b", :failed)
+  var planner = planner_of(4, "a b c d e f")
+  _ = run(edit planner, 0, "a b c d", :failed)
+  _ = run(edit planner, 1, "a b", :failed)
   planner.submit("g", "docs")
-  planner.restart()
+  restart(edit planner)
 
   g = Submission { item: "g", class: "docs" }
   expect planner.undecided_items() == of_code("a b c d e f") + [g]
-  expect planner.run(2, "a", :passed) == [
+  expect run(edit planner, 2, "a", :passed) == [
     Verdict { item: "a", finding: :good, tests: [2] },
     Verdict { item: "b", finding: :bad, tests: [1, 2] },
   ]
 
-  planner.restart()
+  restart(edit planner)
   expect planner.next_pool() == pool_of(3, "c g d")
   expect planner.undecided_items() == of_code("c d e f") + [g]
 }
 
 test "a restored planner doesn't know a pool that was proposed after the save" {
-  var original = planner_of(8, ["login", "search"])
+  var original = planner_of(8, "login search")
   saved = original.save()
   late = pool_of(0, "login search")
   expect original.next_pool() == late
@@ -419,7 +400,7 @@ test "odd names and the largest numbers come through a restart unchanged" {
   var planner = Planner.new(Int.max_value())
   for name in names { planner.submit(name, class: name) }
   planner.set_tally("unused", tally)
-  planner.restart()
+  restart(edit planner)
 
   expect planner.undecided_items() == names.map(name => Submission { item: name, class: name })
   expect planner.tallies() == Map<Text, Tally>.of_pairs([("unused", tally)])
@@ -428,7 +409,7 @@ test "odd names and the largest numbers come through a restart unchanged" {
 
 test "an empty planner keeps its limit through a restart" {
   var planner = Planner.new(1)
-  planner.restart()
+  restart(edit planner)
   expect planner.verdicts_after(0).is_empty() and planner.undecided_items().is_empty()
   expect planner.tallies().is_empty() and planner.next_pool() is none
 

@@ -1,33 +1,9 @@
 // What a user sees when they withdraw an item.
 import codec
 
-import pooling { Outcome, Planner, Pool, Submission, Tally, Test, Verdict }
+import pooling { Planner, Tally, Test, Verdict }
 
-fn planner_of(limit: Int, items: Str, confirms: Bool = false) -> Planner {
-  var planner = Planner.new(limit, confirm_last_suspect: confirms)
-  for item in items.words() { planner.submit(item, "code") }
-  planner
-}
-
-fn pool_of(number: Int, items: Str) -> Pool {
-  Pool { number, items: items.words().map(item => copy item) }
-}
-
-// Takes the next pool, which has to be this one, and reports it.
-fn run(edit planner: Planner, number: Int, items: Str, outcome: Outcome) -> List<Verdict> {
-  expect planner.next_pool() == pool_of(number, items)
-  planner.report(pool_of(number, items), outcome)
-}
-
-fn restart(edit planner: Planner) { planner = Planner.restore(planner.save()) }
-
-fn of_code(items: Str) -> List<Submission> {
-  items.words().map(item => Submission { item, class: "code" })
-}
-
-fn good(items: Str, number: Int) -> List<Verdict> {
-  items.words().map(item => Verdict { item, finding: :good, tests: [number] })
-}
+import ./helpers { good, of_code, planner_of, pool_of, restart, run }
 
 test "a withdrawn item is in no pool and neither list, and counts for nothing" {
   var planner = planner_of(8, "login search export billing")
