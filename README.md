@@ -163,6 +163,6 @@ A size limit has to be at least 1, and a count at least 0. Their types check tha
 - **The choices.** That's the rate that a class's counts give, which items follow the first into a pool and how many, where a split is cut, and the turn that each split or confirmation takes, with or without withdrawals. A slip there costs tests, and can't make a verdict wrong. tests/choices.tests checks each pool, cut and rate against a plain model of "How it chooses", and the queue is also compared with a plain list.
 - **The learning.** tests/orders.tests draws schedules with many pools out, and compares their tallies with those of one pool at a time, with and without pools that never return. tests/learning.tests checks rates against the true ones, during batches of 20,000 and after them. history.tests and tests/choices.tests check the counts after each call against plain models of "How it learns".
 - **The savings.** In simulated runs of 20,000 items, the planner uses within 10% of the fewest tests that any method could average. Those runs have one to three classes, at least 2% bad items overall, room for large pools, one pool out at a time, and confirming off. It does worse when it has less to learn from. At 0.5% bad, runs by hand took 2.2 times the fewest with 1,000 classes, and 3.6 times with every pool taken before any was reported.
-- **Restarts.** tests/restarts.tests gives the same calls to a planner that's restarted and one that isn't, and compares their answers and their saves. It also reads a save in the first format, one with withdrawals and one with early verdicts, which every later version has to pass. tests/stopping.tests follows the four steps above, and stops at random between them. save.tests tries forgeries, including some that are made to cost time or memory.
+- **Restarts.** tests/restarts.tests gives the same calls to a planner that's restarted and one that isn't, and compares their answers and their saves. tests/old_saves.tests reads the saves in tests/old_saves, which every later version has to read too. tests/stopping.tests follows the four steps above, and stops at random between them. save.tests tries forgeries, including some that are made to cost time or memory.
 - **Quick refusals.** test/refusals.stet times refusals of `submit`, `withdraw` and `report` during a split of 500,000 items.
 - **The rest.** That's the order of a report's verdicts and of `unreported_pools`, that the latter lists each pool only once, and the calls from Python. The times and memory above were measured by hand. Restoring and saving were also tried by hand from C, Go and Rust, and withdrawing from Go and Rust. The JavaScript, Wasm, Swift and Kotlin packages build with these calls, but haven't been run.

@@ -1,6 +1,4 @@
 // What a user sees when they withdraw an item.
-import codec
-
 import pooling { Planner, Tally, Test, Verdict }
 
 import ./helpers { good, of_code, planner_of, pool_of, restart, run }
@@ -112,20 +110,6 @@ test "a planner whose only item was withdrawn has nothing to propose or to say" 
     expect planner.tallies().is_empty() and planner.next_pool() is none
     restart(edit planner)
   }
-}
-
-// The last version that couldn't withdraw wrote this. Pool 0, of a and b, is out, and c and d wait.
-const earlier_save =
-  "706f6f6c696e67014c0000000000000083fc014b15149e862b0a0664d77e0094eeebd1ec60620083"
-    + "f27f56d43be26241614162024001600200a402c1a0deac44636f6465416144636f6465416244636f6465416344636f"
-    + "646541646034171966"
-
-test "an item can be withdrawn from a save that's older than withdrawing" {
-  var planner = Planner.restore(codec.from_hex(earlier_save) else panic("it's in hex"))
-  planner.withdraw("c")
-  restart(edit planner)
-  expect planner.next_pool() == pool_of(1, "d")
-  expect planner.report(pool_of(0, "a b"), :passed) == good("a b", 0)
 }
 
 test "verdicts that were held back for an item are counted when it's withdrawn" {

@@ -110,7 +110,7 @@ class PlannerTest(unittest.TestCase):
         self.assertEqual(original.unreported_pools(), [pool])
 
     def test_a_save_from_another_process_is_read_unless_it_is_damaged(self):
-        saved = bytes.fromhex((Path(__file__).parents[2] / "tests/format_1.hex").read_text())
+        saved = bytes.fromhex((Path(__file__).parents[2] / "tests/old_saves/format_1.hex").read_text())
         planner = Planner.restore(saved)
         self.assertEqual(planner.verdicts_after(1), [Verdict("b", Finding.bad, [0, 1])])
         for damaged in [b"", b"hello", saved[:-1], saved + b"\0"]:
