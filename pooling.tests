@@ -1,14 +1,9 @@
+import ./test/truthful
 import ./tests/helpers { of_code, planner_of, pool_of, restart, run }
 
 // Tests one pool at a time until none is left, and returns them all, as in ["a b", "a"].
 fn Planner.test_all(edit self, bad: [Text]) -> List<Text> {
-  var pools = List<Text>()
-  while @next_pool() is some(pool) {
-    _ = @report(pool, if pool.items.any(item => bad.has(item)) { :failed } else { :passed })
-    pools.push(pool.items.join(" "))
-  }
-
-  pools
+  truthful.test_one_at_a_time(edit self, Set.of(bad)).map(pool => pool.items.join(" "))
 }
 
 test "an empty planner has nothing to propose or to say" {

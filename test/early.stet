@@ -3,27 +3,29 @@ import random
 
 import pooling { Planner, Pool }
 
+import ./truthful
+
 data WrongRate { title: Text, rate: F64 }
 
 // The first pool is never reported, and every tenth item after it is bad. Each round's pools are
 // reported in a random order, and the planner is restarted at the end.
 fn check(title: Str, items: Int, most_out: Int) {
   started = Clock.monotonic()
-  var planner = Planner.new(16), rng = random.new(1)
+  var planner = Planner.new(16), rng = random.new(1), bad = Set<Text>()
   planner.submit("lost", "code")
   _ = planner.next_pool()
-  for at in 0..items { planner.submit("{at}", "code") }
+  for at in 0..items {
+    planner.submit("{at}", "code")
+    if at % 10 == 9 { bad.add("{at}") }
+  }
 
   loop {
     var pools = List<Pool>()
-    while pools.size < most_out { pools.push(planner.next_pool() else break) }
+    truthful.take_pools(edit planner, edit pools, most_out)
     if pools.is_empty() { break }
 
     rng.shuffle(edit pools)
-    for pool in pools {
-      has_bad_item = pool.items.any(item => item.ends_with("9"))
-      _ = planner.report(pool, if has_bad_item { :failed } else { :passed })
-    }
+    for pool in pools { _ = truthful.report(edit planner, pool, bad) }
   }
 
   rate = Planner.restore(planner.save()).rate("code")

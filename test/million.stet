@@ -3,6 +3,8 @@ import random
 
 import pooling { Planner, Pool, Tally }
 
+import ./truthful
+
 data WrongVerdicts { title: Text }
 
 // `testers` is how many pools are out at once. They're reported in a random order, and half of
@@ -27,7 +29,7 @@ fn check(
 
   var running = List<Pool>(), tests = 0, right_verdicts = 0, has_restarted = false
   loop {
-    while running.size < testers { running.push(planner.next_pool() else break) }
+    truthful.take_pools(edit planner, edit running, testers)
     if running.is_empty() { break }
 
     if not has_restarted and right_verdicts >= items / 2 {
@@ -37,8 +39,7 @@ fn check(
 
     var pool = running.swap_remove(rng.below(running.size))
     if tests % 2 == 0 { rng.shuffle(edit pool.items) }
-    has_bad_item = pool.items.any(item => bad.has(item))
-    verdicts = planner.report(pool, if has_bad_item { :failed } else { :passed })
+    verdicts = truthful.report(edit planner, pool, bad)
     if planner.verdicts_after(right_verdicts) != verdicts { fail WrongVerdicts { title } }
     right_verdicts += verdicts.count(verdict => (verdict.finding == :bad) == bad.has(verdict.item))
     tests += 1
@@ -68,7 +69,7 @@ fn check_withdrawing(title: Str, items: Int, classes: Int, limit: Int, are_suspe
   Console.print("{title}: withdrew {names.size} items in {Clock.monotonic() - started}")
 
   restart(title, edit planner)
-  while planner.next_pool() is some(pool) { _ = planner.report(pool, :passed) }
+  _ = truthful.test_one_at_a_time(edit planner, bad: Set())
   verdicts = planner.verdicts_after(0)
   if verdicts.size != kept.size or not verdicts.all(each => kept.has(each.item)) {
     fail WrongVerdicts { title }

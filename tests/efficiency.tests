@@ -4,23 +4,20 @@ import random
 
 import pooling { Planner }
 
+import /test/truthful
+
 // `rate` is the true chance that the item is bad.
 data Item { class: Text, rate: F64 }
 
 // Submits the items, finds all their verdicts, and counts the tests.
 fn tests_used(edit planner: Planner, items: [Item], seed: Int) -> F64 {
-  var rng = random.new(seed), bad = Set<Text>(), count = 0
+  var rng = random.new(seed), bad = Set<Text>()
   for at, item in items {
     planner.submit("{seed}/{at}", item.class)
     if rng.chance(item.rate) { bad.add("{seed}/{at}") }
   }
 
-  while planner.next_pool() is some(pool) {
-    _ = planner.report(pool, if pool.items.any(item => bad.has(item)) { :failed } else { :passed })
-    count += 1
-  }
-
-  F64(count)
+  F64(truthful.test_one_at_a_time(edit planner, bad).size)
 }
 
 fn entropy(items: [Item]) -> F64 {

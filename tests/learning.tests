@@ -3,6 +3,9 @@ import random
 
 import pooling { Planner, Pool, Tally, Verdict }
 
+import ./helpers { restart }
+import /test/truthful
+
 const all = Int.max_value()
 
 // All that one round of tests showed.
@@ -30,7 +33,7 @@ fn Lab.submit_batch(edit self, percent_bad: Int) {
 }
 
 fn Lab.maybe_restart(edit self) {
-  if @restarts { @planner = Planner.restore(@planner.save()) }
+  if @restarts { restart(edit @planner) }
 }
 
 // Returns how many tests it took.
@@ -38,15 +41,14 @@ fn Lab.test_all(edit self) -> Int {
   var tests = 0
   loop {
     var pools = List<Pool>(), verdicts = List<Verdict>()
-    while pools.size < @most_out { pools.push(@planner.next_pool() else break) }
+    truthful.take_pools(edit @planner, edit pools, @most_out)
     if pools.is_empty() { return tests }
     if @reverses { pools.reverse() }
 
     @maybe_restart()
     for at, pool in pools {
       if at == pools.size / 2 { @maybe_restart() }
-      has_bad_item = pool.items.any(item => @bad.has(item))
-      verdicts += @planner.report(pool, if has_bad_item { :failed } else { :passed })
+      verdicts += truthful.report(edit @planner, pool, @bad)
     }
 
     tests += pools.size
@@ -149,7 +151,7 @@ test "a tally that's set by hand replaces the verdicts that came ahead of an old
   for at in [1, 3] { _ = planner.report(pools[at], :failed) }
 
   planner.set_tally("sample", Tally { good: 50 })
-  if each(false, true) { planner = Planner.restore(planner.save()) }
+  if each(false, true) { restart(edit planner) }
   for at in [2, 0] { _ = planner.report(pools[at], :passed) }
   expect planner.tallies()["sample"] == Tally { good: 52 }
 }

@@ -3,6 +3,9 @@ import random
 
 import pooling { Planner, Pool }
 
+import ./helpers { restart }
+import /test/truthful
+
 data Item { class: Text, is_bad: Bool }
 
 const classes: List<Text> = ["red", "green", "blue"]
@@ -45,26 +48,26 @@ fn draw_schedule(edit rng: random.Rng) -> Schedule {
 }
 
 fn test_all(edit planner: Planner, items: [Item], schedule: Schedule, edit rng: random.Rng) {
-  var running = List<Pool>(), submitted = 0
+  var running = List<Pool>(), bad = Set<Text>(), submitted = 0
   loop {
     for item in items[submitted..].first_items(schedule.arrivals) {
       planner.submit("{submitted}", item.class)
+      if item.is_bad { bad.add("{submitted}") }
       submitted += 1
     }
 
-    while running.size < schedule.most_out { running.push(planner.next_pool() else break) }
+    truthful.take_pools(edit planner, edit running, schedule.most_out)
     if running.is_empty() { return }
 
     for _ in 0..min(schedule.reports, running.size) {
-      if rng.chance(schedule.restart_chance) { planner = Planner.restore(planner.save()) }
+      if rng.chance(schedule.restart_chance) { restart(edit planner) }
       pool = running.remove(match schedule.order {
         :oldest_first => 0
         :newest_first => running.size - 1
         :shuffled => rng.below(running.size)
       })
 
-      has_bad_item = pool.items.filter_map(item => item.to_int()).any(at => items[at].is_bad)
-      _ = planner.report(pool, if has_bad_item { :failed } else { :passed })
+      _ = truthful.report(edit planner, pool, bad)
     }
   }
 }

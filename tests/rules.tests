@@ -4,8 +4,11 @@ import random
 
 import pooling { Outcome, Planner, Pool, Submission, Test, Verdict }
 
-// A user of the package, who keeps their own record of all that has happened.
-type Lab {
+import ./helpers { restart }
+
+// A user of the package, who keeps their own record of all that has happened, and checks each
+// answer against it.
+type Auditor {
   planner: Planner,
   limit: Int,
   confirms: Bool,
@@ -19,11 +22,11 @@ type Lab {
   withdrawn: Set<Text> = Set(),
 }
 
-fn Lab.new(limit: Int, confirms: Bool) -> Lab {
-  Lab { planner: Planner.new(limit, confirm_last_suspect: confirms), limit, confirms }
+fn Auditor.new(limit: Int, confirms: Bool) -> Auditor {
+  Auditor { planner: Planner.new(limit, confirm_last_suspect: confirms), limit, confirms }
 }
 
-fn Lab.submit(edit self, class: Str, is_bad: Bool) {
+fn Auditor.submit(edit self, class: Str, is_bad: Bool) {
   item = "item {@is_bad.size}"
   @planner.submit(item, class)
   @submitted.push(Submission { item, class })
@@ -31,7 +34,7 @@ fn Lab.submit(edit self, class: Str, is_bad: Bool) {
 }
 
 // Tries any item at all, or a name that hasn't been submitted.
-fn Lab.withdraw(edit self, pick: Int) {
+fn Auditor.withdraw(edit self, pick: Int) {
   item = "item {pick % (@is_bad.size + 1)}"
   before = @planner.save()
   if not @is_bad.has(item) {
@@ -52,7 +55,7 @@ fn Lab.withdraw(edit self, pick: Int) {
   expect @planner.save() == before
 }
 
-fn Lab.start_test(edit self) {
+fn Auditor.start_test(edit self) {
   pool = @planner.next_pool() else return
   expect 1 <= pool.items.size <= @limit and Set.of(pool.items).size == pool.items.size
   expect pool.number == @running.size + @reported.size
@@ -65,7 +68,7 @@ fn Lab.start_test(edit self) {
   @check_progress()
 }
 
-fn Lab.finish_test(edit self, pick: Int, lies: Bool = false) {
+fn Auditor.finish_test(edit self, pick: Int, lies: Bool = false) {
   if @running.is_empty() { return }
   pool = @running.remove(pick % @running.size)
   outcome: Outcome = if pool.items.any(item => @is_bad[item]) != lies { :failed } else { :passed }
@@ -88,7 +91,7 @@ fn Lab.finish_test(edit self, pick: Int, lies: Bool = false) {
   @check_progress()
 }
 
-fn Lab.check_progress(self) {
+fn Auditor.check_progress(self) {
   expect @planner.unreported_pools() == @running
   expect @planner.undecided_count() == @is_bad.size - @verdicts.size - @withdrawn.size
   expect @planner.undecided_items()
@@ -105,7 +108,7 @@ fn is_shown_by(verdict: Verdict, tests: [Test]) -> Bool {
   }
 }
 
-fn Lab.finish_everything(edit self) {
+fn Auditor.finish_everything(edit self) {
   loop {
     @start_test()
     if @running.is_empty() { break }
@@ -126,12 +129,12 @@ test "every choice of bad items among eight is found, at every limit" {
   confirms = each(false, true)
   for limit in 1..=8 {
     for bad_bits in 0..256 {
-      var lab = Lab.new(limit, confirms)
+      var auditor = Auditor.new(limit, confirms)
       for at in 0..8 {
-        lab.submit("class {at % 2}", is_bad: ((bad_bits >> at) & 1) == 1)
+        auditor.submit("class {at % 2}", is_bad: ((bad_bits >> at) & 1) == 1)
       }
 
-      lab.finish_everything()
+      auditor.finish_everything()
     }
   }
 }
@@ -140,14 +143,14 @@ test "withdrawing any one of six items, at any moment, leaves the others their r
   confirms = each(false, true)
   for bad_bits in 0..64 {
     for calls in 0..12 {
-      var lab = Lab.new(6, confirms)
-      for at in 0..6 { lab.submit("code", is_bad: ((bad_bits >> at) & 1) == 1) }
+      var auditor = Auditor.new(6, confirms)
+      for at in 0..6 { auditor.submit("code", is_bad: ((bad_bits >> at) & 1) == 1) }
       for call in 0..calls {
-        if call % 2 == 0 { lab.start_test() } else { lab.finish_test(0) }
+        if call % 2 == 0 { auditor.start_test() } else { auditor.finish_test(0) }
       }
 
       for pick in 0..6 {
-        var trial = copy lab
+        var trial = copy auditor
         trial.withdraw(pick)
         trial.finish_everything()
       }
@@ -168,49 +171,54 @@ type Step =
   | restart
 
 test "the rules hold for any order of calls" (limit: SmallLimit, steps: List<Step>) {
-  var lab = Lab.new(limit, confirms: each(false, true))
-  lab.submit("red", is_bad: false)
+  var auditor = Auditor.new(limit, confirms: each(false, true))
+  auditor.submit("red", is_bad: false)
   for step in steps {
     match step {
-      :submit(class, is_bad) => lab.submit(class.name, is_bad)
-      :submit_five_good(class) => for _ in 0..5 { lab.submit(class.name, is_bad: false) }
-      :start => lab.start_test()
-      :finish(pick) => lab.finish_test(pick)
-      :lie(pick) => lab.finish_test(pick, lies: true)
-      :withdraw(pick) => lab.withdraw(pick)
-      :restart => lab.planner = Planner.restore(lab.planner.save())
+      :submit(class, is_bad) => auditor.submit(class.name, is_bad)
+      :submit_five_good(class) => for _ in 0..5 { auditor.submit(class.name, is_bad: false) }
+      :start => auditor.start_test()
+      :finish(pick) => auditor.finish_test(pick)
+      :lie(pick) => auditor.finish_test(pick, lies: true)
+      :withdraw(pick) => auditor.withdraw(pick)
+      :restart => restart(edit auditor.planner)
     }
   }
 
-  lab.finish_everything()
+  auditor.finish_everything()
 }
 
 test "the rules hold with eight testers while recent items are withdrawn" (seed: u32) {
-  var rng = random.new(seed), lab = Lab.new(6, confirms: each(false, true))
+  var rng = random.new(seed), auditor = Auditor.new(6, confirms: each(false, true))
   for _ in 0..20 {
-    for _ in 0..rng.below(16) { lab.submit("class {rng.below(4)}", is_bad: rng.chance(0.15)) }
-    for _ in 0..rng.below(9 - lab.running.size) { lab.start_test() }
-    for _ in 0..rng.below(8) { lab.finish_test(rng.below(8)) }
-    for _ in 0..rng.below(4) { lab.withdraw(max(lab.submitted.size - rng.below(24), 0)) }
+    for _ in 0..rng.below(16) {
+      auditor.submit("class {rng.below(4)}", is_bad: rng.chance(0.15))
+    }
+
+    for _ in 0..rng.below(9 - auditor.running.size) { auditor.start_test() }
+    for _ in 0..rng.below(8) { auditor.finish_test(rng.below(8)) }
+    for _ in 0..rng.below(4) {
+      auditor.withdraw(max(auditor.submitted.size - rng.below(24), 0))
+    }
   }
 
-  lab.finish_everything()
+  auditor.finish_everything()
 }
 
 test "the rules hold through a long day with eight testers" (seed: u32, are_tests_flaky: Bool) {
   true_rates = [0.002, 0.02, 0.15, 0.6]
-  var rng = random.new(seed), lab = Lab.new(24, confirms: each(false, true))
+  var rng = random.new(seed), auditor = Auditor.new(24, confirms: each(false, true))
   for _ in 0..400 {
     for _ in 0..rng.below(4) {
       class = rng.below(true_rates.size)
-      lab.submit("class {class}", is_bad: rng.chance(true_rates[class]))
+      auditor.submit("class {class}", is_bad: rng.chance(true_rates[class]))
     }
 
-    if lab.running.size < 8 { lab.start_test() }
+    if auditor.running.size < 8 { auditor.start_test() }
     if rng.chance(0.4) {
-      lab.finish_test(rng.below(8), lies: are_tests_flaky and rng.chance(0.1))
+      auditor.finish_test(rng.below(8), lies: are_tests_flaky and rng.chance(0.1))
     }
   }
 
-  lab.finish_everything()
+  auditor.finish_everything()
 }
