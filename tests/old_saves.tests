@@ -4,7 +4,7 @@ import codec
 
 import pooling { Planner, Pool, Tally, Test, Verdict }
 
-import ./helpers { good, of_code, pool_of, restart }
+import ./helpers { good, of_code, planner_of, pool_of, restart }
 
 // The first version that could save wrote this.
 const format_1: [u8] = embed "old_saves/format_1.hex"
@@ -20,6 +20,9 @@ const counted_as_reported: [u8] = embed "old_saves/counted_as_reported.hex"
 
 // The first version that counted them in the order submitted wrote this.
 const with_early_verdicts: [u8] = embed "old_saves/with_early_verdicts.hex"
+
+// That version wrote this too, with early verdicts and a split that a withdrawal broke up.
+const with_a_skipped_turn: [u8] = embed "old_saves/with_a_skipped_turn.hex"
 
 fn from_hex(lines: [u8]) -> List<u8> {
   codec.from_hex(lines.utf8_lossy().replace("\n", "")) else panic("it's in hex")
@@ -86,4 +89,22 @@ test "a save with verdicts ahead of older items is still read" {
   }
 
   expect tallies.map(tally => (tally.good, tally.bad)) == [(302, 2), (305, 3), (307, 3), (309, 3)]
+}
+
+test "a save with a skipped turn is still read, and is still written with the same bytes" {
+  saved = from_hex(with_a_skipped_turn)
+  var original = planner_of(2, "a b c d e f g h", confirms: true)
+  while original.next_pool() is not none {}
+  for pool in original.unreported_pools() {
+    _ = original.report(pool, if pool.number % 2 == 0 { :failed } else { :passed })
+  }
+
+  original.withdraw("a")
+  expect saved.size == 232 and original.save() == saved
+
+  var planner = Planner.restore(saved)
+  expect planner.save() == saved
+  expect planner.tallies()["code"] == Tally { good: 2, bad: 0 }
+  expect planner.next_pool() == pool_of(4, "e") and planner.next_pool() == pool_of(5, "b")
+  expect planner.next_pool() is none
 }

@@ -67,6 +67,17 @@ test "withdrawing an item that was to be confirmed leaves no gap in the numbers"
   expect planner.next_pool() == pool_of(2, "c")
 }
 
+test "an item can't be withdrawn while it's being confirmed" {
+  var planner = planner_of(2, "a b", confirms: true)
+  _ = run(edit planner, 0, "a b", :failed)
+  _ = run(edit planner, 1, "a", :passed)
+  expect planner.next_pool() == pool_of(2, "b")
+  expect planner.withdraw("b") fails :item_in_pool(2)
+  expect planner.report(pool_of(2, "b"), :failed)
+    == [Verdict { item: "b", finding: :bad, tests: [2] }]
+  expect planner.tallies()["code"] == Tally { good: 1, bad: 1 }
+}
+
 test "a good suspect isn't called bad in place of one that was withdrawn" {
   var planner = planner_of(2, "a b c", confirms: each(false, true))
   _ = run(edit planner, 0, "a b", :failed)
