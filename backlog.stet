@@ -4,7 +4,8 @@
 // ledger one item at a time.
 import ./ledger { are_distinct }
 import ./queue { Queue, Ticket }
-import ./rates { Rates, Tally }
+import ./rates { Rates }
+import ./tally { Tally }
 
 // An item and its class, as they were submitted.
 pub data Submission { item: Text, class: Text }

@@ -6,7 +6,7 @@
 
 must not panic
 
-import ./rates { Tally, bad_verdicts_to_fade }
+import ./tally { Tally, bad_verdicts_to_fade }
 import ./sums { Counts, Stretch, Sums }
 
 // Early verdicts are counted again for each tally, so this limits the time that it takes. What came

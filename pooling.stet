@@ -15,18 +15,18 @@ import ./backlog { Backlog }
 import ./envelope
 import ./ledger { Ledger }
 import ./queue { Ticket }
-import ./rates
 import ./risk
 import ./save { Save }
+import ./tally as counts
 
-pub type Count = rates.Count
+pub type Count = counts.Count
 pub type Finding = ledger.Finding
 pub type Outcome = ledger.Outcome
 pub type Pool = ledger.Pool
 pub type PoolLimit = ledger.PoolLimit
 pub type Refusal = ledger.Refusal
 pub type Submission = backlog.Submission
-pub type Tally = rates.Tally
+pub type Tally = counts.Tally
 pub type Test = ledger.Test
 pub type Verdict = ledger.Verdict
 

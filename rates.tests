@@ -1,4 +1,5 @@
 import ./risk
+import ./tally { Count }
 
 // Submits one item, and gives it its verdict.
 fn Rates.learn(edit self, class: Str, is_bad: Bool) {

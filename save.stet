@@ -8,7 +8,7 @@ import bytes { Bytes }
 import ./backlog { Provisional, Submission }
 import ./envelope
 import ./ledger { Record }
-import ./rates { Tally }
+import ./tally { Tally }
 
 pub data Save is Bytes {
   record: Record,
