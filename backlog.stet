@@ -2,7 +2,7 @@
 //
 // Its claims hold between any two of its calls, so the planner can bring it into line with the
 // ledger one item at a time.
-import ./ledger { are_distinct }
+import ./ledger { Verdict, are_distinct }
 import ./queue { Queue, Ticket }
 import ./rates { Rates }
 import ./tally { Tally }
@@ -142,24 +142,31 @@ pub fn Backlog.take_pool(edit self, limit: Int) -> List<Text> {
   @queue.take_pool(limit)
 }
 
-// Drops an item that has got its verdict, and returns its class, which is then to be recounted.
-pub fn Backlog.settle(edit self, item: Str, is_bad: Bool) -> Text {
-  proved require @tickets.has(item) and not @is_queued(item)
-  claim identical(@queue.tickets, old @queue.tickets)
-  claim not @tickets.has(item) and @tickets.size == old @tickets.size - 1
-  claim every other: Text {
-    other == item or @tickets.get(other) == (old @tickets).get(other)
+// Drops the items that have got these verdicts, and learns from them.
+pub fn Backlog.settle(edit self, verdicts: [Verdict]) {
+  proved require every verdict in verdicts {
+    @tickets.has(verdict.item) and not @is_queued(verdict.item)
   }
 
-  ticket = @tickets.swap_remove(item) else never
-  @rates.record(ticket.class, ticket.place, is_bad)
-  ticket.class
-}
+  proved require every i in 0..verdicts.size {
+    every j in 0..i { verdicts[i].item != verdicts[j].item }
+  }
 
-pub fn Backlog.recount(edit self, classes: Set<Text>) {
   claim identical(@queue.tickets, old @queue.tickets)
-  claim if classes.is_empty() { identical(@rates.tallies, old @rates.tallies) }
+  claim only_drops(old self, self, verdicts)
+  claim if verdicts.is_empty() { identical(@rates.tallies, old @rates.tallies) }
 
+  var classes = Set<Text>()
+  for at, verdict in verdicts {
+    invariant identical(@queue.tickets, old @queue.tickets)
+    invariant only_drops(old self, self, verdicts[..at])
+
+    ticket = @tickets.swap_remove(verdict.item) else never
+    @rates.record(ticket.class, ticket.place, is_bad: verdict.finding == :bad)
+    classes.add(ticket.class)
+  }
+
+  // A class is recounted once, however many of these verdicts it has.
   for class in classes {
     @rates.recount(class)
     @queue.set_risk(class, @rates.of(class))
@@ -184,6 +191,19 @@ pub fn Backlog.withdraw(edit self, item: Str) {
 pub fn Backlog.set_tally(edit self, class: Str, tally: Tally) {
   @rates.set(class, tally)
   @queue.set_risk(class, @rates.of(class))
+}
+
+// The claims above are written in these terms.
+
+// Whether just the items of these verdicts are gone, and the others are as they were.
+spec fn only_drops(before: Backlog, after: Backlog, verdicts: [Verdict]) -> Bool {
+  after.tickets.size == before.tickets.size - verdicts.size and every item: Text {
+    if (any verdict in verdicts { verdict.item == item }) {
+      not after.tickets.has(item)
+    } else {
+      after.tickets.get(item) == before.tickets.get(item)
+    }
+  }
 }
 
 pub spec fn Backlog.is_queued(self, item: Text) -> Bool { @queue.tickets.has(item) }

@@ -269,21 +269,7 @@ export fn Planner.report(edit self, pool: Pool, outcome: Outcome) -> List<Verdic
   }
 
   progress = @ledger.report(pool, outcome)
-  var classes = Set<Text>()
-  for at, verdict in progress.verdicts {
-    invariant identical(@backlog.queue.tickets, old @backlog.queue.tickets)
-    invariant every item, ticket in @backlog.tickets { (old @backlog.tickets).get(item) == ticket }
-    invariant @backlog.tickets.size == old @backlog.tickets.size - at
-    invariant every item: Text {
-      @backlog.tickets.has(item)
-        == ((old @backlog.tickets).has(item)
-          and not (any done in 0..at { progress.verdicts[done].item == item }))
-    }
-
-    classes.add(@backlog.settle(verdict.item, is_bad: verdict.finding == :bad))
-  }
-
-  @backlog.recount(classes)
+  @backlog.settle(progress.verdicts)
   @backlog.enqueue_all(progress.returned)
   progress.verdicts
 }

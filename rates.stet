@@ -35,6 +35,8 @@ pub fn Rates.admit(edit self, class: Str) -> Size {
 
 // The class's tally doesn't show this until `recount`, so that a pool's verdicts can share one.
 pub fn Rates.record(edit self, class: Str, place: Size, is_bad: Bool) {
+  // The second of these implies the first. But `stet test --thorough` retries a test's calls with
+  // other text, and can't evaluate the second, so it needs the first to rule out unknown classes.
   require @histories.has(class)
   proved require @awaits(class, place)
   claim only_moves(old self, self, class, place) and identical(@tallies, old @tallies)
