@@ -1,7 +1,4 @@
 // The items that are still to get a verdict, and the rates by which they're pooled.
-//
-// Its claims hold between any two of its calls, so the planner can bring it into line with the
-// ledger one item at a time.
 import ./ledger { Verdict, are_distinct }
 import ./queue { Queue, Ticket }
 import ./rates { Rates }
@@ -18,27 +15,30 @@ pub data Provisional {
   counted: Map<Text, Tally> = Map(),
 }
 
+// `place` is where the item's verdict goes in its class's history.
+pub data Entry { ticket: Ticket, place: Size }
+
 pub type Backlog {
   pub readonly rates: Rates,
-  // Each item has a ticket here, whether or not it's in the queue.
-  pub readonly tickets: Map<Text, Ticket> = Map(),
+  // Each item has an entry here, whether or not its ticket is in the queue.
+  pub readonly entries: Map<Text, Entry> = Map(),
   pub readonly queue: Queue = Queue.new(),
 }
-  claim every item, ticket in @tickets { ticket.item == item }
-  claim every item, ticket in @tickets {
-    every other, its_ticket in @tickets { other == item or its_ticket.arrival != ticket.arrival }
+  claim every item, entry in @entries { entry.ticket.item == item }
+  claim every item, one in @entries {
+    every other, two in @entries { other == item or two.ticket.arrival != one.ticket.arrival }
   }
 
   // Each item's verdict is awaited, at a place of its own.
-  claim every _, ticket in @tickets { @rates.awaits(ticket.class, ticket.place) }
-  claim every item, ticket in @tickets {
-    every other, its_ticket in @tickets {
-      other == item or its_ticket.class != ticket.class or its_ticket.place != ticket.place
+  claim every _, entry in @entries { @rates.awaits(entry.ticket.class, entry.place) }
+  claim every item, one in @entries {
+    every other, two in @entries {
+      other == item or two.ticket.class != one.ticket.class or two.place != one.place
     }
   }
 
   claim every item: Text {
-    if @queue.tickets.get(item) is some(ticket) { @tickets.get(item) == ticket }
+    if @queue.tickets.get(item) is some(ticket) { @entries.get(item)?.ticket == ticket }
   }
 
   // The queue's copy of a rate is never out of date.
@@ -51,38 +51,38 @@ pub fn Backlog.new(take tallies: Map<Text, Tally> = Map()) -> Backlog {
 }
 
 pub fn Backlog.rate_of(self, item: Str) -> F64 {
-  proved require @tickets.has(item)
+  proved require @entries.has(item)
 
-  @rates.of(@tickets[item].class)
+  @rates.of(@entries[item].ticket.class)
 }
 
 // Returns every item, in the order of arrival.
 pub fn Backlog.submissions(self) -> List<Submission> {
   claim @is_listed_by(result)
 
-  var tickets = @tickets.values()
-  tickets.sort_by(ticket => ticket.arrival)
-  tickets.map(ticket => Submission { item: ticket.item, class: ticket.class })
+  var entries = @entries.values()
+  entries.sort_by(entry => entry.ticket.arrival)
+  entries.map(entry => Submission { item: entry.ticket.item, class: entry.ticket.class })
 }
 
 // Gives an item its ticket. It isn't in the queue yet.
 pub fn Backlog.admit(edit self, item: Str, class: Str, arrival: Int) {
-  proved require not @tickets.has(item)
-  proved require every _, earlier in @tickets { earlier.arrival < arrival }
-  claim @tickets.get(item) is some(ticket) and ticket.class == class and ticket.arrival == arrival
-  claim @tickets.size == old @tickets.size + 1 and identical(@rates.tallies, old @rates.tallies)
+  proved require not @entries.has(item)
+  proved require every _, earlier in @entries { earlier.ticket.arrival < arrival }
+  claim @ticket(item) is some(ticket) and ticket.class == class and ticket.arrival == arrival
+  claim @entries.size == old @entries.size + 1 and identical(@rates.tallies, old @rates.tallies)
   claim every other: Text {
-    other == item or @tickets.get(other) == (old @tickets).get(other)
+    other == item or @entries.get(other) == (old @entries).get(other)
   }
 
   place = @rates.admit(class)
-  @tickets[item] = Ticket { item, class, arrival, place }
+  @entries[item] = Entry { ticket: Ticket { item, class, arrival }, place }
 }
 
 // The order of these maps mustn't depend on the planner's past, or a restart would change a save.
 pub fn Backlog.provisional(self) -> Provisional {
-  verdicts_after = @tickets.filter_map((item, ticket) => {
-    verdicts = @rates.histories[ticket.class].verdicts_after(ticket.place)
+  verdicts_after = @entries.filter_map((item, entry) => {
+    verdicts = @rates.histories[entry.ticket.class].verdicts_after(entry.place)
     if verdicts.is_empty() { none } else { (copy item, verdicts) }
   })
 
@@ -109,20 +109,20 @@ pub fn Backlog.restore_provisional(edit self, submission: Submission, saved: Pro
 }
 
 pub fn Backlog.enqueue(edit self, item: Str) {
-  proved require @tickets.has(item) and not @is_queued(item)
+  proved require @entries.has(item) and not @is_queued(item)
   claim every other: Text {
     @is_queued(other) == (other == item or (old self).is_queued(other))
   }
 
   // The queue has fewer items than a Map can hold.
-  proof pigeonhole(@queue.tickets.keys(), name => name, @tickets.keys())
-  ticket = @tickets[item]
+  proof pigeonhole(@queue.tickets.keys(), name => name, @entries.keys())
+  ticket = @entries[item].ticket
   @queue.add(ticket, @rates.of(ticket.class))
 }
 
 pub fn Backlog.enqueue_all(edit self, items: [Text]) {
   proved require are_distinct(items)
-  proved require every item in items { @tickets.has(item) and not @is_queued(item) }
+  proved require every item in items { @entries.has(item) and not @is_queued(item) }
   claim every other: Text {
     @is_queued(other) == ((old self).is_queued(other) or items.has(other))
   }
@@ -145,7 +145,7 @@ pub fn Backlog.take_pool(edit self, limit: Int) -> List<Text> {
 // Drops the items that have got these verdicts, and learns from them.
 pub fn Backlog.settle(edit self, verdicts: [Verdict]) {
   proved require every verdict in verdicts {
-    @tickets.has(verdict.item) and not @is_queued(verdict.item)
+    @entries.has(verdict.item) and not @is_queued(verdict.item)
   }
 
   proved require every i in 0..verdicts.size {
@@ -161,8 +161,8 @@ pub fn Backlog.settle(edit self, verdicts: [Verdict]) {
     invariant identical(@queue.tickets, old @queue.tickets)
     invariant only_drops(old self, self, verdicts[..at])
 
-    ticket = @tickets.swap_remove(verdict.item) else never
-    @rates.record(ticket.class, ticket.place, is_bad: verdict.finding == :bad)
+    Entry { ticket, place } = @entries.swap_remove(verdict.item) else never
+    @rates.record(ticket.class, place, is_bad: verdict.finding == :bad)
     classes.add(ticket.class)
   }
 
@@ -177,14 +177,14 @@ pub fn Backlog.settle(edit self, verdicts: [Verdict]) {
 pub fn Backlog.withdraw(edit self, item: Str) {
   proved require @is_queued(item)
   claim @queue.tickets == (old @queue.tickets).without(item)
-  claim not @tickets.has(item) and @tickets.size == old @tickets.size - 1
+  claim not @entries.has(item) and @entries.size == old @entries.size - 1
   claim every other: Text {
-    other == item or @tickets.get(other) == (old @tickets).get(other)
+    other == item or @entries.get(other) == (old @entries).get(other)
   }
 
-  ticket = @tickets.swap_remove(item) else never
+  Entry { ticket, place } = @entries.swap_remove(item) else never
   @queue.remove(ticket)
-  @rates.withdraw(ticket.class, ticket.place)
+  @rates.withdraw(ticket.class, place)
   @queue.set_risk(ticket.class, @rates.of(ticket.class))
 }
 
@@ -197,21 +197,22 @@ pub fn Backlog.set_tally(edit self, class: Str, tally: Tally) {
 
 // Whether just the items of these verdicts are gone, and the others are as they were.
 spec fn only_drops(before: Backlog, after: Backlog, verdicts: [Verdict]) -> Bool {
-  after.tickets.size == before.tickets.size - verdicts.size and every item: Text {
+  after.entries.size == before.entries.size - verdicts.size and every item: Text {
     if (any verdict in verdicts { verdict.item == item }) {
-      not after.tickets.has(item)
+      not after.entries.has(item)
     } else {
-      after.tickets.get(item) == before.tickets.get(item)
+      after.entries.get(item) == before.entries.get(item)
     }
   }
 }
 
+pub spec fn Backlog.ticket(self, item: Text) -> Ticket? { @entries.get(item)?.ticket }
 pub spec fn Backlog.is_queued(self, item: Text) -> Bool { @queue.tickets.has(item) }
 
 // Whether these are all of the items, once each, with their classes and in the order of arrival.
 pub spec fn Backlog.is_listed_by(self, listed: [Submission]) -> Bool {
-  (every found in listed { @tickets.get(found.item)?.class == found.class })
-    and (every item, _ in @tickets {
+  (every found in listed { @ticket(found.item)?.class == found.class })
+    and (every item, _ in @entries {
       any found in listed { found.item == item }
     })
     and every i in 0..listed.size {
@@ -219,4 +220,4 @@ pub spec fn Backlog.is_listed_by(self, listed: [Submission]) -> Bool {
     }
 }
 
-pub spec fn Backlog.arrival(self, item: Text) -> Int { @tickets.get(item)?.arrival else -1 }
+pub spec fn Backlog.arrival(self, item: Text) -> Int { @ticket(item)?.arrival else -1 }

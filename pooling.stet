@@ -11,7 +11,7 @@ pub module
 must only panic explicitly
 must terminate
 
-import ./backlog { Backlog }
+import ./backlog { Backlog, Entry }
 import ./envelope
 import ./ledger { Ledger }
 import ./queue { Ticket }
@@ -32,9 +32,9 @@ pub type Verdict = ledger.Verdict
 
 pub type Planner { ledger: Ledger, backlog: Backlog = Backlog.new() }
   // The backlog and the ledger agree on which items have no verdict yet, and which of those wait.
-  claim every item: Text { @backlog.tickets.has(item) == @ledger.is_undecided(item) }
+  claim every item: Text { @backlog.entries.has(item) == @ledger.is_undecided(item) }
   claim every item: Text { @backlog.is_queued(item) == @ledger.is_waiting(item) }
-  claim every _, ticket in @backlog.tickets { ticket.arrival < @ledger.submitted_count() }
+  claim every _, entry in @backlog.entries { entry.ticket.arrival < @ledger.submitted_count() }
 
   // A pass clears every item in its pool, and an item that fails alone is bad.
   claim @ledger.honors_tests()
@@ -80,8 +80,8 @@ pub type Planner { ledger: Ledger, backlog: Backlog = Backlog.new() }
   // withdrawn.
   claim every pub method {
     every item: Text {
-      if (old self).ticket(item) is some(ticket) {
-        @verdict(item) is not none or @is_withdrawn(item) or @ticket(item) == ticket
+      if (old self).entry(item) is some(entry) {
+        @verdict(item) is not none or @is_withdrawn(item) or @entry(item) == entry
       }
     }
   }
@@ -291,7 +291,7 @@ export fn Planner.undecided_count(self) -> Size {
   claim never panics
   claim (result == 0) == every item: Text { not @is_undecided(item) }
 
-  @backlog.tickets.size
+  @backlog.entries.size
 }
 
 // Returns each item that has no verdict yet, in the order submitted, whether it's waiting, in a
@@ -421,14 +421,14 @@ fn planner_from(take contents: Save) -> Planner? {
 
   var planned = Backlog.new(tallies)
   for arrival, submission in undecided {
-    invariant every item, ticket in planned.tickets {
-      0 <= ticket.arrival < arrival
-        and undecided[ticket.arrival] == Submission { item, class: ticket.class }
+    invariant every item, entry in planned.entries {
+      0 <= entry.ticket.arrival < arrival
+        and undecided[entry.ticket.arrival] == Submission { item, class: entry.ticket.class }
     }
 
-    invariant every done in 0..arrival { planned.tickets.has(undecided[done].item) }
+    invariant every done in 0..arrival { planned.entries.has(undecided[done].item) }
     invariant every item: Text {
-      planned.is_queued(item) == (planned.tickets.has(item) and restored.is_waiting(item))
+      planned.is_queued(item) == (planned.entries.has(item) and restored.is_waiting(item))
     }
 
     planned.admit(submission.item, submission.class, arrival)
@@ -446,7 +446,8 @@ pub spec fn Planner.confirms(self) -> Bool { @ledger.confirms }
 pub spec fn Planner.has(self, item: Text) -> Bool { @ledger.was_submitted(item) }
 pub spec fn Planner.is_withdrawn(self, item: Text) -> Bool { @ledger.withdrawn.has(item) }
 pub spec fn Planner.all_verdicts(self) -> [Verdict] { @ledger.verdicts }
-spec fn Planner.ticket(self, item: Text) -> Ticket? { @backlog.tickets.get(item) }
+spec fn Planner.entry(self, item: Text) -> Entry? { @backlog.entries.get(item) }
+spec fn Planner.ticket(self, item: Text) -> Ticket? { @backlog.ticket(item) }
 spec fn Planner.arrival(self, item: Text) -> Int { @backlog.arrival(item) }
 pub spec fn Planner.is_waiting(self, item: Text) -> Bool { @ledger.is_waiting(item) }
 pub spec fn Planner.unreported(self, number: Int) -> Pool? { @ledger.unreported_pool(number) }
@@ -473,8 +474,8 @@ pub spec fn Planner.knows_the_same_as(self, other: Planner) -> Bool {
   @ledger == other.ledger
     and @tallies().entry_list() == other.tallies().entry_list()
     and (every item: Text { @ticket(item)?.class == other.ticket(item)?.class })
-    and every one, _ in @backlog.tickets {
-      every two, _ in @backlog.tickets {
+    and every one, _ in @backlog.entries {
+      every two, _ in @backlog.entries {
         (@arrival(one) < @arrival(two)) == (other.arrival(one) < other.arrival(two))
       }
     }

@@ -9,8 +9,7 @@ import ./fronts { Fronts, Rank }
 import ./risk
 
 // `arrival` counts submissions. An item that comes back keeps it, and so keeps its place.
-// `place` is where its verdict goes in its class's history.
-pub data Ticket { item: Text, class: Text, arrival: Int, place: Size = 0 }
+pub data Ticket { item: Text, class: Text, arrival: Int }
 
 // The items of one class, by their arrivals.
 type Line { risk: F64, items: SortedMap<Int, Text> = SortedMap.new() }
