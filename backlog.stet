@@ -1,19 +1,11 @@
 // The items that are still to get a verdict, and the rates by which they're pooled.
-import ./ledger { Verdict, are_distinct }
+import ./ledger { Ledger, Verdict, are_distinct }
 import ./queue { Queue, Ticket }
-import ./rates { Rates }
+import ./rates { EarlyVerdicts, Rates }
 import ./tally { Tally }
 
 // An item and its class, as they were submitted.
 pub data Submission { item: Text, class: Text }
-
-// What a save needs to count again the verdicts that came ahead of an older item's.
-pub data Provisional {
-  // For an undecided item, whether each verdict is bad, up to its class's next undecided item.
-  verdicts_after: Map<Text, List<Bool>> = Map(),
-  // A class's tally without those verdicts, where that differs.
-  counted: Map<Text, Tally> = Map(),
-}
 
 // `place` is where the item's verdict goes in its class's history.
 pub data Entry { ticket: Ticket, place: Size }
@@ -46,8 +38,33 @@ pub type Backlog {
     if @queue.risk_of(class) is some(class_risk) { identical(class_risk, @rates.of(class)) }
   }
 
-pub fn Backlog.new(take tallies: Map<Text, Tally> = Map()) -> Backlog {
-  Backlog { rates: Rates.new(tallies) }
+pub fn Backlog.new() -> Backlog { Backlog { rates: Rates.new() } }
+
+// Builds a backlog from a save, and queues the items that wait in its ledger.
+pub fn Backlog.restore(
+  undecided: [Submission],
+  take tallies: Map<Text, Tally>,
+  early: EarlyVerdicts,
+  ledger: Ledger,
+) -> Backlog {
+  proved require every i in 0..undecided.size {
+    every j in 0..i { undecided[i].item != undecided[j].item }
+  }
+
+  claim identical(result.rates.tallies, old tallies)
+  claim result.is_numbered_as(undecided) and result.queues_as(ledger)
+
+  var backlog = Backlog { rates: Rates.new(tallies) }
+  for arrival, submission in undecided {
+    invariant backlog.is_numbered_as(undecided[..arrival]) and backlog.queues_as(ledger)
+
+    Submission { item, class } = submission
+    place = backlog.rates.readmit(item, class, early)
+    backlog.entries[item] = Entry { ticket: Ticket { item, class, arrival }, place }
+    if ledger.statuses.get(item) is some(:waiting) { backlog.enqueue(item) }
+  }
+
+  backlog
 }
 
 pub fn Backlog.rate_of(self, item: Str) -> F64 {
@@ -79,33 +96,11 @@ pub fn Backlog.admit(edit self, item: Str, class: Str, arrival: Int) {
   @entries[item] = Entry { ticket: Ticket { item, class, arrival }, place }
 }
 
-// The order of these maps mustn't depend on the planner's past, or a restart would change a save.
-pub fn Backlog.provisional(self) -> Provisional {
-  verdicts_after = @entries.filter_map((item, entry) => {
-    verdicts = @rates.histories[entry.ticket.class].verdicts_after(entry.place)
+pub fn Backlog.early_verdicts(self) -> EarlyVerdicts {
+  @rates.early_verdicts(@entries.filter_map((item, entry) => {
+    verdicts = @rates.early_verdicts_behind(entry.ticket.class, entry.place)
     if verdicts.is_empty() { none } else { (copy item, verdicts) }
-  })
-
-  counted = @rates.histories.filter_map((class, found) => {
-    if found.counted == @rates.tally(class) { none } else { (copy class, found.counted) }
-  })
-
-  Provisional {
-    verdicts_after: Map.of_pairs(verdicts_after.sorted_by(entry => entry.0[..])),
-    counted: Map.of_pairs(counted.sorted_by(entry => entry.0[..])),
-  }
-}
-
-// Puts back what a save has of this item's class, up to its next undecided item.
-pub fn Backlog.restore_provisional(edit self, submission: Submission, saved: Provisional) {
-  claim identical(@rates.tallies, old @rates.tallies)
-
-  class = submission.class
-  if saved.counted.get(class) is some(counted) { @rates.restore_counted(class, counted) }
-  for is_bad in saved.verdicts_after.get(submission.item) else return {
-    place = @rates.admit(class)
-    @rates.record(class, place, is_bad)
-  }
+  }))
 }
 
 pub fn Backlog.enqueue(edit self, item: Str) {
@@ -218,6 +213,22 @@ pub spec fn Backlog.is_listed_by(self, listed: [Submission]) -> Bool {
     and every i in 0..listed.size {
       every j in 0..i { @arrival(listed[j].item) < @arrival(listed[i].item) }
     }
+}
+
+// Whether these are all of the items, with their classes, and each one's position is its arrival.
+pub spec fn Backlog.is_numbered_as(self, listed: [Submission]) -> Bool {
+  (every found in listed { @entries.has(found.item) }) and every item, entry in @entries {
+    0 <= entry.ticket.arrival < listed.size
+      and listed[entry.ticket.arrival].item == item
+      and listed[entry.ticket.arrival].class == entry.ticket.class
+  }
+}
+
+// Whether just those of its items that wait in this ledger are in the queue.
+pub spec fn Backlog.queues_as(self, ledger: Ledger) -> Bool {
+  every item: Text {
+    @is_queued(item) == (@entries.has(item) and ledger.is_waiting(item))
+  }
 }
 
 pub spec fn Backlog.arrival(self, item: Text) -> Int { @ticket(item)?.arrival else -1 }

@@ -25,7 +25,7 @@ pub type History {
   // The place of the oldest of those.
   front: Size = 0,
   // This has the verdicts before the front, and `early` has all that's known after it.
-  pub counted: Tally,
+  pub readonly counted: Tally,
   early: Sums = Sums.new(),
 }
   claim @front <= @is_awaited.size
@@ -40,6 +40,21 @@ pub fn History.is_finished(self) -> Bool { @front == @is_awaited.size }
 pub fn History.admit(edit self) -> Size {
   @is_awaited.push(true)
   @is_awaited.size - 1
+}
+
+// Admits an item from a save, along with what `early_verdicts_behind` said of it.
+pub fn History.readmit(edit self, early_verdicts: [Bool]) -> Size {
+  claim result == old @is_awaited.size and only_adds(old self, self, result)
+
+  place = @admit()
+  for is_bad in early_verdicts {
+    invariant only_adds(old self, self, place)
+
+    later = @admit()
+    @record(later, is_bad)
+  }
+
+  place
 }
 
 pub fn History.has_early_verdicts(self) -> Bool { @early.total().verdicts() > 0 }
@@ -125,7 +140,7 @@ fn History.next_verdict(self, start: Size) -> Size? {
 }
 
 // Says of each verdict between this place and the next that's awaited whether it's bad.
-pub fn History.verdicts_after(self, place: Size) -> List<Bool> {
+pub fn History.early_verdicts_behind(self, place: Size) -> List<Bool> {
   var verdicts = List<Bool>()
   for later in place + 1..@is_awaited.size {
     if @is_awaited[later] { break }
@@ -139,4 +154,12 @@ pub fn History.verdicts_after(self, place: Size) -> List<Bool> {
 fn History.is_bad_at(self, place: Size) -> Bool? {
   found = @early.get(place)
   if found.verdicts() == 0 { none } else { found.bad > 0 }
+}
+
+// Whether this place is now awaited, along with just those that were.
+pub spec fn only_adds(before: History, after: History, place: Int) -> Bool {
+  after.is_awaited.get(place) == true and every other: Int {
+    other == place
+      or (after.is_awaited.get(other) == true) == (before.is_awaited.get(other) == true)
+  }
 }

@@ -375,7 +375,7 @@ export fn Planner.save(self) -> List<u8> {
     record: @ledger.record(),
     undecided: @backlog.submissions(),
     tallies: @tallies(),
-    provisional: @backlog.provisional(),
+    early: @backlog.early_verdicts(),
   }.write()
 }
 
@@ -404,7 +404,7 @@ fn planner_from(take contents: Save) -> Planner? {
     }
   }
 
-  Save { record, undecided, tallies, provisional } = take contents
+  Save { record, undecided, tallies, early } = take contents
   names = undecided.map(each => each.item)
   prove every original: Planner {
     if original.is_described_by(old contents) { record.is_valid(original.ledger.statuses, names) }
@@ -419,23 +419,7 @@ fn planner_from(take contents: Save) -> Planner? {
     restored.is_fixed_by_record(original.ledger)
   }
 
-  var planned = Backlog.new(tallies)
-  for arrival, submission in undecided {
-    invariant every item, entry in planned.entries {
-      0 <= entry.ticket.arrival < arrival
-        and undecided[entry.ticket.arrival] == Submission { item, class: entry.ticket.class }
-    }
-
-    invariant every done in 0..arrival { planned.entries.has(undecided[done].item) }
-    invariant every item: Text {
-      planned.is_queued(item) == (planned.entries.has(item) and restored.is_waiting(item))
-    }
-
-    planned.admit(submission.item, submission.class, arrival)
-    planned.restore_provisional(submission, provisional)
-    if restored.statuses.get(submission.item) is some(:waiting) { planned.enqueue(submission.item) }
-  }
-
+  planned = Backlog.restore(undecided, tallies, early, restored)
   Planner { ledger: restored, backlog: planned }
 }
 

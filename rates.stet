@@ -2,8 +2,20 @@
 //
 // It counts verdicts, and not tests. An item that a split sends back isn't counted, since nothing
 // was learned about it, and so the counts aren't biased by how the items were pooled.
+import bytes { Bytes }
+
 import ./history { History }
 import ./tally { Tally }
+
+// What a save needs to count again the verdicts that came early, ahead of an older item's.
+pub data EarlyVerdicts {
+  // For an undecided item, whether each verdict is bad, up to its class's next undecided item.
+  behind_item: Map<Text, List<Bool>> = Map(),
+  // A class's tally without those verdicts, where that differs.
+  counted: Map<Text, Tally> = Map(),
+}
+
+pub EarlyVerdicts is Bytes { behind_item as "verdicts_after" }
 
 pub type Rates {
   pub readonly tallies: Map<Text, Tally> = Map(),
@@ -70,11 +82,35 @@ fn Rates.drop_if_finished(edit self, class: Str) {
   if @histories[class].is_finished() { _ = @histories.swap_remove(class) }
 }
 
-// Puts back the part of a class's tally that a save has as final.
-pub fn Rates.restore_counted(edit self, class: Str, counted: Tally) {
-  claim identical(@tallies, old @tallies) and awaits_the_same(old self, self)
+pub fn Rates.early_verdicts_behind(self, class: Str, place: Size) -> List<Bool> {
+  proved require @histories.has(class)
 
-  if edit @histories.get(class) is some(found) { found.counted = counted }
+  @histories[class].early_verdicts_behind(place)
+}
+
+// Gathers the early verdicts for a save, given each item that has some behind it. The order of the
+// maps mustn't depend on the planner's past, or a restart would change a save.
+pub fn Rates.early_verdicts(self, behind_item: [(Text, List<Bool>)]) -> EarlyVerdicts {
+  counted = @histories.filter_map((class, found) => {
+    if found.counted == @tally(class) { none } else { (copy class, found.counted) }
+  })
+
+  EarlyVerdicts {
+    behind_item: Map.of_pairs(behind_item.sorted_by(pair => pair.0[..])),
+    counted: Map.of_pairs(counted.sorted_by(pair => pair.0[..])),
+  }
+}
+
+// Admits an item from a save, along with the early verdicts behind it. The saved tally already
+// shows those that it should, so nothing is recounted.
+pub fn Rates.readmit(edit self, item: Str, class: Str, saved: EarlyVerdicts) -> Size {
+  claim @awaits(class, result) and not (old self).awaits(class, result)
+  claim only_moves(old self, self, class, result) and identical(@tallies, old @tallies)
+
+  behind = if saved.behind_item.get(item) is some(verdicts) { verdicts[..] } else { [] }
+  if edit @histories.get(class) is some(found) { return found.readmit(behind) }
+  counted = saved.counted.get(class) else @tally(class)
+  @histories.get_or_insert(class, History.new(counted)).readmit(behind)
 }
 
 // The claims above are written in these terms.

@@ -5,20 +5,23 @@
 // ask for any number of copies of a long name.
 import bytes { Bytes }
 
-import ./backlog { Provisional, Submission }
+import ./backlog { Submission }
 import ./envelope
 import ./ledger { Record }
+import ./rates { EarlyVerdicts }
 import ./tally { Tally }
 
-pub data Save is Bytes {
+pub data Save {
   record: Record,
   // These are in the order submitted, which is all that the queue needs to put them in their
   // places.
   undecided: List<Submission>,
   tallies: Map<Text, Tally>,
   // A save from when verdicts were counted in the order reported has none.
-  provisional: Provisional = Provisional {},
+  early: EarlyVerdicts = EarlyVerdicts {},
 }
+
+pub Save is Bytes { early as "provisional" }
 
 pub fn Save.write(self) -> List<u8> {
   claim envelope.is_envelope(result)
