@@ -7,7 +7,7 @@
 must not panic
 
 import ./tally { Tally, bad_verdicts_to_fade }
-import ./sums { Counts, Stretch, Sums }
+import ./sums { Counts, Stretch, Sums, max_places }
 
 // Early verdicts are counted again for each tally, so this limits the time that it takes. What came
 // before this many bad ones would have been halved a dozen times.
@@ -18,6 +18,9 @@ const early_bad_verdicts_to_count = 256
 // items are only passed over when they're far behind, by either of these measures.
 const verdicts_to_pass_each = 64
 const bad_verdicts_to_pass_any = 32
+
+// What's at a place whose item was withdrawn, or whose verdict a tally has replaced.
+const no_verdict = Counts { closed: 1 }
 
 pub type History {
   // Whether the item at each place is still to get its verdict.
@@ -59,23 +62,37 @@ pub fn History.readmit(edit self, early_verdicts: [Bool]) -> Size {
 
 pub fn History.has_early_verdicts(self) -> Bool { @early.total().verdicts() > 0 }
 
-// Records whether an item is bad, or with none, that it was withdrawn.
-pub fn History.record(edit self, place: Size, is_bad: Bool?) {
+pub fn History.record(edit self, place: Size, is_bad: Bool) {
   proved require @is_awaited.get(place) == true
+  claim @is_awaited == (old @is_awaited).with_item_at(place, false)
+
+  @close(place, Counts { good: Int(not is_bad), bad: Int(is_bad), closed: 1 })
+}
+
+pub fn History.withdraw(edit self, place: Size) {
+  proved require @is_awaited.get(place) == true
+  claim @is_awaited == (old @is_awaited).with_item_at(place, false)
+
+  @close(place, no_verdict)
+}
+
+// Stops awaiting an item. Its verdict, if it has one, is counted now unless it's early.
+fn History.close(edit self, place: Size, counts: Counts) {
+  proved require @is_awaited.get(place) == true and counts.is_at_most(1)
   claim @is_awaited == (old @is_awaited).with_item_at(place, false)
 
   @is_awaited[place] = false
   if place != @front {
-    @early.set(place, Counts { good: Int(is_bad == false), bad: Int(is_bad == true), closed: 1 })
+    @early.set(place, counts)
     return
   }
 
-  if is_bad is some(verdict) { @counted.count(verdict) }
+  if verdict_in(counts) is some(is_bad) { @counted.count(is_bad) }
   @front += 1
 
   // It's now the turn of those that were only waiting for this one.
   while @front < @is_awaited.size and not @is_awaited[@front] {
-    if @is_bad_at(@front) is some(verdict) { @counted.count(verdict) }
+    if verdict_in(@early.get(@front)) is some(is_bad) { @counted.count(is_bad) }
     @early.set(@front, Counts {})
     @front += 1
   }
@@ -86,9 +103,9 @@ pub fn History.start_over(edit self, tally: Tally) {
   @counted = tally
   var start = @front
   while @next_verdict(start) is some(place) {
-    decreases (1 << 48) - start
+    decreases max_places - start
 
-    @early.set(place, Counts { closed: 1 })
+    @early.set(place, no_verdict)
     start = place + 1
   }
 }
@@ -96,20 +113,31 @@ pub fn History.start_over(edit self, tally: Tally) {
 // Counts on from the front to the horizon, as if the items that are still awaited weren't there.
 pub fn History.tally(self) -> Tally {
   if not @has_early_verdicts() { return @counted }
-  var tally = @counted, start = @front
+  (tally, start) = @skip_faded() else (@counted, @front)
+  @count_early(tally, first: start, end: @horizon() else @is_awaited.size)
+}
 
-  // Leaving out whole periods between halvings keeps the later ones where they'd have fallen.
+// Skips the oldest early verdicts if there are too many to count. It returns the tally to go on
+// from, and the place of the first verdict that's left.
+fn History.skip_faded(self) -> (Tally, Size)? {
+  // Halving takes 32 bad verdicts down to 16, so it comes round once for every 16. Skipping only
+  // whole periods of 16 lets the later halvings fall where they would have.
   period = bad_verdicts_to_fade / 2
-  left_out = (@early.total().bad - early_bad_verdicts_to_count) / period * period
-  if left_out > 0
-      and @early.stretch(start, (found, _) => found.bad <= left_out).stop is some(stop) {
-    start = stop
-    tally = Tally { bad: tally.bad % period }
-  }
+  skipped_bad = (@early.total().bad - early_bad_verdicts_to_count) / period * period
+  if skipped_bad <= 0 { return none }
+  start = try @early.stretch(@front, (found, _) => found.bad <= skipped_bad).stop
 
-  end = @horizon() else @is_awaited.size
+  // The counts so far would have faded away, so they're dropped. All that's kept is how far the bad
+  // count is into its period, since that decides where the later halvings fall.
+  (Tally { bad: @counted.bad % period }, start)
+}
+
+// Adds the early verdicts from `first` up to `end` to a tally. It adds whole stretches at once, and
+// only counts a verdict by itself where the tally may fade.
+fn History.count_early(self, before: Tally, first: Size, end: Size) -> Tally {
+  var tally = before, start = first
   loop {
-    decreases (1 << 48) - start
+    decreases max_places - start
 
     room = tally.room_before_fading()
     Stretch { counts, stop } = @early.stretch(start, (found, size) => {
@@ -144,17 +172,18 @@ pub fn History.early_verdicts_behind(self, place: Size) -> List<Bool> {
   var verdicts = List<Bool>()
   for later in place + 1..@is_awaited.size {
     if @is_awaited[later] { break }
-    if @is_bad_at(later) is some(is_bad) { verdicts.push(is_bad) }
+    if verdict_in(@early.get(later)) is some(is_bad) { verdicts.push(is_bad) }
   }
 
   verdicts
 }
 
-// Whether the early verdict at this place is bad, or none if there isn't one.
-fn History.is_bad_at(self, place: Size) -> Bool? {
-  found = @early.get(place)
-  if found.verdicts() == 0 { none } else { found.bad > 0 }
+// Whether the verdict in one place's counts is bad, or none if there isn't one.
+fn verdict_in(counts: Counts) -> Bool? {
+  if counts.verdicts() == 0 { none } else { counts.bad > 0 }
 }
+
+// The claims above are written in these terms.
 
 // Whether this place is now awaited, along with just those that were.
 pub spec fn only_adds(before: History, after: History, place: Int) -> Bool {

@@ -40,7 +40,7 @@ test "verdicts that come in any order are counted in the order submitted" (seed:
   for place in places {
     expect not history.is_finished()
     if rng.chance(0.1) {
-      history.record(place, none)
+      history.withdraw(place)
       known[place] = :dropped
     } else {
       is_bad = rng.chance(rate)
@@ -75,6 +75,6 @@ test "leaving out the oldest of many early verdicts loses at most one good one" 
     }
   }
 
-  history.record(0, none)
+  history.withdraw(0)
   expect history.tally() == exact
 }

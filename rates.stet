@@ -72,7 +72,7 @@ pub fn Rates.withdraw(edit self, class: Str, place: Size) {
 
   edit found = @histories[class]
   had_early_verdicts = found.has_early_verdicts()
-  found.record(place, none)
+  found.withdraw(place)
   if had_early_verdicts { @recount(class) } else { @drop_if_finished(class) }
 }
 

@@ -2,13 +2,22 @@
 
 must not panic
 
+// No list in Stet has more items than this, so every place is below it.
+pub const max_places = 1 << 48
+
+// Each level covers twice as many places as the one before, from 1 up to `max_places`.
+const max_levels = 48 + 1
+
+// This is half of the largest Size, so two counts that are no larger can be added.
+const max_addend = 1 << 55
+
 // `closed` counts the places that await no verdict, whether or not they have one.
 pub data Counts { good: Size = 0, bad: Size = 0, closed: Size = 0 }
 
 pub fn Counts.verdicts(self) -> Int { @good + @bad }
 
 fn Counts.plus(self, other: Counts) -> Counts {
-  proved require @is_at_most(1 << 55) and other.is_at_most(1 << 55)
+  proved require @is_at_most(max_addend) and other.is_at_most(max_addend)
 
   Counts { good: @good + other.good, bad: @bad + other.bad, closed: @closed + other.closed }
 }
@@ -18,7 +27,7 @@ pub type Sums {
   // and the last has the total. What's beyond the end of a level is empty.
   levels: List<List<Counts>> = [],
 }
-  claim @levels.size <= 49
+  claim @levels.size <= max_levels
   claim every level, blocks in @levels {
     every block in blocks { block.is_at_most(1 << level) }
   }
@@ -36,7 +45,7 @@ pub fn Sums.total(self) -> Counts {
 }
 
 pub fn Sums.set(edit self, place: Size, counts: Counts) {
-  proved require place < 1 << 48 and counts.is_at_most(1)
+  proved require place < max_places and counts.is_at_most(1)
 
   while place >= @room() { @levels.push([@total()]) }
 
@@ -55,12 +64,12 @@ pub fn Sums.set(edit self, place: Size, counts: Counts) {
 // one doesn't fit, no longer one may.
 pub fn Sums.stretch(self, start: Size, fits: pure fn(Counts, Size) -> Bool) -> Stretch {
   claim result.counts == (Counts {}) or any size: Size { fits(result.counts, size) }
-  claim if result.stop is some(stop) { start <= stop < 1 << 48 }
+  claim if result.stop is some(stop) { start <= stop < max_places }
 
   // Take ever larger blocks until one doesn't fit, and then ever smaller ones from inside that.
   var end = start, counts = Counts {}, level = 0, is_growing = true
   while level >= 0 and end < @room() {
-    decreases (Int(is_growing), if is_growing { (1 << 49) - end } else { level + 1 })
+    decreases (Int(is_growing), if is_growing { 2 * max_places - end } else { level + 1 })
 
     if is_growing {
       while level + 1 < @levels.size and (end >> level) % 2 == 0 { level += 1 }
