@@ -514,11 +514,18 @@ pub spec fn Ledger.is_undecided(self, item: Text) -> Bool {
   @statuses.has(item) and @verdict(item) is none
 }
 
+pub spec fn Ledger.honors_tests(self) -> Bool { are_honored(@tests, @statuses, @verdicts) }
+
 // Whether each item that passed, or was tested alone, has the verdict that this test gave.
-pub spec fn Ledger.honors_tests(self) -> Bool {
-  every number, found in @tests {
+spec fn are_honored(
+  tests: Map<Int, Test>,
+  statuses: Map<Text, Status>,
+  verdicts: [Verdict],
+) -> Bool {
+  every number, found in tests {
     (found.outcome == :failed and found.items.size > 1) or every item in found.items {
-      @verdict(item) is some(verdict)
+      statuses.get(item) is some(:decided(at))
+        and verdicts.get(at) is some(verdict)
         and (verdict.finding == :bad) == (found.outcome == :failed)
         and verdict.tests == [number]
     }

@@ -1,4 +1,7 @@
 // Takes a ledger down to plain data for a save, and builds one again from data that may be forged.
+//
+// Each function whose name starts with `check` refuses one kind of forgery. Its claim names the
+// spec function that states the rule, which shares no code with it.
 
 part of ledger
 
@@ -45,8 +48,8 @@ pub fn Ledger.restore(take record: Record, undecided: [Text]) -> Ledger? {
 
   claim if result is some(restored) { restored.honors_tests() }
 
-  if not record.has_valid_pools() { return none }
-  statuses = try record.statuses(undecided)
+  if not record.check_pools() { return none }
+  statuses = try record.checked_statuses(undecided)
 
   // This spares a long search for the first claim.
   prove every item: Text {
@@ -54,10 +57,10 @@ pub fn Ledger.restore(take record: Record, undecided: [Text]) -> Ledger? {
   }
 
   if record.withdrawn.any(item => statuses.has(item)) { return none }
-  if not record.condemns_lone_failures(statuses) { return none }
-  passes = try record.passes(statuses)
+  if not record.check_tests_honored(statuses) { return none }
+  passes = passes_in(record.tests)
   prove record.no_suspect_is_in(passes)
-  if not record.has_valid_evidence(passes) { return none }
+  if not record.check_evidence(passes) { return none }
 
   Record { limit, confirms, verdicts, tests, groups, proposed, withdrawn, skipped } = take record
   waiting = statuses.count((_, status) => status is :waiting)
@@ -80,7 +83,7 @@ pub fn Ledger.restore(take record: Record, undecided: [Text]) -> Ledger? {
 }
 
 // Whether each number in use stands for one test or one group, whose sizes are allowed.
-fn Record.has_valid_pools(self) -> Bool {
+fn Record.check_pools(self) -> Bool {
   claim result == @pools_are_valid()
 
   // This keeps the search for the next turn short, whatever numbers a forgery gives its groups.
@@ -109,7 +112,7 @@ fn Record.has_valid_pools(self) -> Bool {
 
 // Works out where each item stands. It returns none if an item is in two places, or is in a group
 // without being undecided.
-fn Record.statuses(self, undecided: [Text]) -> Map<Text, Status>? {
+fn Record.checked_statuses(self, undecided: [Text]) -> Map<Text, Status>? {
   claim if result is some(statuses) {
     @is_placed_by(statuses, undecided) and undecided.size <= statuses.size
   }
@@ -179,51 +182,44 @@ fn hold_all(edit statuses: Map<Text, Status>, items: [Text], number: Int) -> Boo
   true
 }
 
-// Whether each item that failed alone has its bad verdict from that test.
-fn Record.condemns_lone_failures(self, statuses: Map<Text, Status>) -> Bool {
-  claim result == @honors_lone_failures(statuses)
+// Whether each item that passed, or failed alone, has its verdict from that test.
+fn Record.check_tests_honored(self, statuses: Map<Text, Status>) -> Bool {
+  claim result == are_honored(@tests, statuses, @verdicts)
 
   @tests.all((number, found) => {
-    if found.outcome == :passed { return true }
-    [item] = found.items else return true
-    statuses.get(item) is some(:decided(at))
-      and @verdicts.get(at) is some(verdict)
-      and verdict.finding == :bad
-      and verdict.tests == [number]
+    if found.outcome == :failed and found.items.size > 1 { return true }
+    finding: Finding = if found.outcome == :failed { :bad } else { :good }
+    found.items.all(item => {
+      some(:decided(at)) = statuses.get(item) else return false
+      verdict = @verdicts.get(at) else return false
+      verdict.finding == finding and verdict.tests == [number]
+    })
   })
 }
 
-// Gives the pool in which each item passed. It returns none unless each has its verdict from that
-// pool.
-fn Record.passes(self, statuses: Map<Text, Status>) -> Map<Text, Int>? {
-  claim (result is not none) == @honors_passes(statuses)
-  claim if result is some(passes) { lists_passes(@tests, passes) }
+// Gives a pool in which each item passed. If the tests are honored, no item passed in two.
+fn passes_in(tests: Map<Int, Test>) -> Map<Text, Int> {
+  claim every item, number in result { clears(tests, number, item) }
+  claim every _, found in tests {
+    found.outcome == :failed or every item in found.items { result.has(item) }
+  }
 
   var passes = Map<Text, Int>()
-  for number, found in @tests {
-    invariant every item, passed in passes {
-      clears(@tests, passed, item) and @is_cleared_by(statuses, item, passed)
-    }
-
-    invariant every done, earlier in @tests {
+  for number, found in tests {
+    invariant every item, passed in passes { clears(tests, passed, item) }
+    invariant every done, earlier in tests {
       _rest.has(done)
         or earlier.outcome == :failed
-        or every item in earlier.items { passes.get(item) == done }
+        or every item in earlier.items { passes.has(item) }
     }
 
     if found.outcome == :failed { continue }
     spec before = passes
     for at, item in found.items {
-      invariant every name, passed in passes {
-        clears(@tests, passed, name) and @is_cleared_by(statuses, name, passed)
-      }
+      invariant every name, passed in passes { clears(tests, passed, name) }
+      invariant every name, _ in before { passes.has(name) }
+      invariant every name in found.items[..at] { passes.has(name) }
 
-      invariant every name, passed in before { passes.get(name) == passed }
-      invariant every name in found.items[..at] { passes.get(name) == number }
-
-      some(:decided(place)) = statuses.get(item) else return none
-      verdict = try @verdicts.get(place)
-      if verdict.finding == :bad or verdict.tests != [number] { return none }
       passes[item] = number
     }
   }
@@ -232,7 +228,7 @@ fn Record.passes(self, statuses: Map<Text, Status>) -> Map<Text, Int>? {
 }
 
 // Whether the tests show every verdict and every group of suspects.
-fn Record.has_valid_evidence(self, passes: Map<Text, Int>) -> Bool {
+fn Record.check_evidence(self, passes: Map<Text, Int>) -> Bool {
   proved require lists_passes(@tests, passes)
   claim if result { @evidence_is_valid() }
   claim if @evidence_is_valid() and @no_suspect_is_in(passes) { result }
@@ -273,8 +269,7 @@ pub spec fn Record.is_valid(self, statuses: Map<Text, Status>, undecided: [Text]
   @pools_are_valid()
     and @is_placed_by(statuses, undecided)
     and (every item in @withdrawn { not statuses.has(item) })
-    and @honors_passes(statuses)
-    and @honors_lone_failures(statuses)
+    and are_honored(@tests, statuses, @verdicts)
     and @evidence_is_valid()
 }
 
@@ -329,31 +324,6 @@ spec fn Record.evidence_is_valid(self) -> Bool {
     }
 }
 
-// Whether each item of a passing pool has its good verdict from that pool.
-spec fn Record.honors_passes(self, statuses: Map<Text, Status>) -> Bool {
-  every number, found in @tests {
-    found.outcome == :failed or every item in found.items { @is_cleared_by(statuses, item, number) }
-  }
-}
-
-spec fn Record.honors_lone_failures(self, statuses: Map<Text, Status>) -> Bool {
-  every number, found in @tests {
-    if found.outcome == :failed and found.items is [item] {
-      statuses.get(item) is some(:decided(at))
-        and @verdicts.get(at) is some(verdict)
-        and verdict.finding == :bad
-        and verdict.tests == [number]
-    }
-  }
-}
-
-spec fn Record.is_cleared_by(self, statuses: Map<Text, Status>, item: Text, number: Int) -> Bool {
-  statuses.get(item) is some(:decided(at))
-    and @verdicts.get(at) is some(verdict)
-    and verdict.finding == :good
-    and verdict.tests == [number]
-}
-
 // Whether this gives the pool in which each item passed, and has no other items.
 spec fn lists_passes(tests: Map<Int, Test>, passes: Map<Text, Int>) -> Bool {
   every item: Text {
@@ -379,7 +349,7 @@ pub proof fn Ledger.has_valid_record(self, record: Record, undecided: [Text]) {
   }
 
   prove record.is_placed_by(@statuses, undecided)
-  prove record.honors_passes(@statuses)
+  prove are_honored(record.tests, @statuses, record.verdicts)
   prove every _, group in record.groups {
     group.pool_size == group.members.size
       or incriminates(record.tests, group.evidence, group.members)
