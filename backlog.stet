@@ -131,6 +131,13 @@ pub fn Backlog.enqueue_all(edit self, items: [Text]) {
   }
 }
 
+pub fn Backlog.dequeue(edit self, item: Str) {
+  proved require @is_queued(item)
+  claim @queue.tickets == (old @queue.tickets).without(item)
+
+  @queue.remove(@entries[item].ticket)
+}
+
 pub fn Backlog.take_pool(edit self, limit: Int) -> List<Text> {
   require limit >= 1
 
@@ -168,17 +175,16 @@ pub fn Backlog.settle(edit self, verdicts: [Verdict]) {
   }
 }
 
-// Drops an item from the queue, and learns nothing from it.
+// Drops an item that isn't in the queue, and learns nothing from it.
 pub fn Backlog.withdraw(edit self, item: Str) {
-  proved require @is_queued(item)
-  claim @queue.tickets == (old @queue.tickets).without(item)
+  proved require @entries.has(item) and not @is_queued(item)
+  claim identical(@queue.tickets, old @queue.tickets)
   claim not @entries.has(item) and @entries.size == old @entries.size - 1
   claim every other: Text {
     other == item or @entries.get(other) == (old @entries).get(other)
   }
 
   Entry { ticket, place } = @entries.swap_remove(item) else never
-  @queue.remove(ticket)
   @rates.withdraw(ticket.class, place)
   @queue.set_risk(ticket.class, @rates.of(ticket.class))
 }

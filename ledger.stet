@@ -77,6 +77,10 @@ pub data Group {
 // What one report settled, and which items it left to wait again.
 pub data Progress { verdicts: List<Verdict>, returned: List<Text> }
 
+// Where an item stood when it was withdrawn. A suspect's case holds the others that were held with
+// it, which now wait.
+pub type Withdrawal = repeated | was_waiting | was_suspect(List<Text>)
+
 pub type Ledger {
   pub readonly limit: PoolLimit,
   // Whether a last suspect is tested alone before it's called bad.
@@ -157,12 +161,12 @@ pub fn Ledger.admit(edit self, item: Str) fails Refusal {
 }
 
 // Drops an item that's waiting or a suspect. A suspect may have been the bad one, so nothing is
-// known any more against those that were held with it, and they wait again. This returns all of
-// those suspects, including the item itself.
-pub fn Ledger.withdraw(edit self, item: Str) -> List<Text> fails Refusal {
-  proved require not @withdrawn.has(item)
+// known any more against those that were held with it, and they wait again. Withdrawing it
+// again changes nothing.
+pub fn Ledger.withdraw(edit self, item: Str) -> Withdrawal fails Refusal {
   claim if fails Refusal(reason) { (old self).refuses_withdrawal(item, reason) }
-  claim if fails { identical(self, old self) } else { (old self).allows_withdrawal(item) }
+  claim if succeeds { (old self).allows_withdrawal(item) }
+  claim if fails or (old @withdrawn).has(item) { identical(self, old self) }
   claim settles_nothing(old self, self) and @submitted_count() == (old self).submitted_count()
   claim every number: Int {
     @unreported_pool(number) == (old self).unreported_pool(number)
@@ -175,40 +179,45 @@ pub fn Ledger.withdraw(edit self, item: Str) -> List<Text> fails Refusal {
       @withdrawn.has(name) == (name == item or (old @withdrawn).has(name))
         and @statuses.has(name) == (name != item and (old @statuses).has(name))
         and @is_waiting(name)
-          == (name != item and ((old self).is_waiting(name) or result.has(name)))
+          == (name != item
+            and ((old self).is_waiting(name) or (old self).suspects_with(item).has(name)))
     }
   }
 
-  claim if succeeds {
-    result == (old self).suspects_with(item)
-      and are_distinct(result)
-      and ((old self).is_waiting(item) or result.has(item))
-      and every name in result { (old @statuses).get(name) is some(:held(_, _)) }
+  claim if succeeds { (old self).is_withdrawn_as(item, result) }
+
+  status = @statuses.get(item) else {
+    if @withdrawn.has(item) { return :repeated }
+    fail :unknown_item(item)
   }
 
-  status = @statuses.get(item) else fail :unknown_item(item)
-  if status is :decided(_) { fail :already_decided(item) }
+  withdrawal: Withdrawal = match status {
+    :decided(_) => fail :already_decided(item)
+    :waiting => :was_waiting
+    :held(number, at) => {
+      edit group = @groups[number]
+      if at < group.pool_size { fail :item_in_pool(number) }
+      var others = group.members.split_off(group.pool_size)
+      group.evidence = []
+      set_waiting(edit @statuses, others)
+      @waiting += others.size
+      _ = others.remove(at - group.pool_size)
 
-  var released = List<Text>()
-  if status is :held(number, at) {
-    edit group = @groups[number]
-    if at < group.pool_size { fail :item_in_pool(number) }
-    released = group.members.split_off(group.pool_size)
-    group.evidence = []
-    set_waiting(edit @statuses, released)
-    @waiting += released.size
+      // With no pool out, nothing is left of the group.
+      if number >= @proposed {
+        _ = @groups.swap_remove(number)
+        @skipped += 1
+        @next_turn = first_turn(@groups, @next_turn, @numbered)
+      }
 
-    if number >= @proposed {
-      _ = @groups.swap_remove(number)
-      @skipped += 1
-      @next_turn = first_turn(@groups, @next_turn, @numbered)
+      :was_suspect(others)
     }
   }
 
   _ = @statuses.swap_remove(item)
   @waiting -= 1
   @withdrawn.add(item)
-  released
+  withdrawal
 }
 
 pub fn Ledger.verdict(self, item: Str) -> Verdict? {
@@ -560,6 +569,20 @@ pub spec fn Ledger.refuses_withdrawal(self, item: Text, reason: Refusal) -> Bool
 pub spec fn Ledger.allows_withdrawal(self, item: Text) -> Bool {
   @was_submitted(item) and @verdict(item) is none and every number: Int {
     if @unreported_pool(number) is some(pool) { not pool.items.has(item) }
+  }
+}
+
+// Whether this says truly where the item stands, and which others are held with it, in their order.
+spec fn Ledger.is_withdrawn_as(self, item: Text, withdrawal: Withdrawal) -> Bool {
+  suspects = @suspects_with(item)
+  match withdrawal {
+    :repeated => @withdrawn.has(item)
+    :was_waiting => @is_waiting(item)
+    :was_suspect(others) => suspects.find(item) is some(at)
+      and others == suspects[..at] + suspects[at + 1..]
+      and are_distinct(others)
+      and (every name: Text { others.has(name) == (name != item and suspects.has(name)) })
+      and every name in suspects { @statuses.get(name) is some(:held(_, _)) }
   }
 }
 

@@ -57,14 +57,15 @@ test "a bad verdict leaves out the failures before the last one" {
 
 test "a withdrawn item has no status, and its name stays taken" {
   var ledger = ledger_of(["a", "b"])
-  expect ledger.withdraw("a").is_empty()
+  expect ledger.withdraw("a") == :was_waiting
+  expect ledger.withdraw("a") == :repeated
   expect ledger.statuses.keys() == ["b"] and ledger.waiting == 1
   expect ledger.admit("a") fails :duplicate_item("a")
 }
 
 test "withdrawing from the other half leaves the pool as it is, and its pass condemns nobody" {
   var ledger = ledger_in_a_split()
-  expect ledger.withdraw("d") == ["c", "d"]
+  expect ledger.withdraw("d") == :was_suspect(["c"])
   expect ledger.statuses["c"] == :waiting and ledger.waiting == 1
   expect ledger.unreported_pools() == [pool(1, ["a", "b"])]
   expect ledger.report(pool(1, ["a", "b"]), :passed).verdicts == [good("a", [1]), good("b", [1])]

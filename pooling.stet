@@ -164,9 +164,12 @@ export fn Planner.withdraw(edit self, item: Str) fails Refusal {
     }
   }
 
-  if @ledger.withdrawn.has(item) { return }
+  match @ledger.withdraw(item) {
+    :repeated => return
+    :was_waiting => @backlog.dequeue(item)
+    :was_suspect(others) => @backlog.enqueue_all(others)
+  }
 
-  @backlog.enqueue_all(@ledger.withdraw(item))
   @backlog.withdraw(item)
 }
 
