@@ -63,8 +63,7 @@ pub Refusal is Shown {
 // verdict at that place.
 pub type Status = waiting | held(Int, Int) | decided(Int)
 
-// Items that are out of the queue until one pool is reported. Once that's proposed, the group has
-// its number.
+// Items that are out of the queue until one pool is reported. Ledger says how groups are numbered.
 pub data Group {
   members: List<Text>,
   // The pool is this many of the first members, and the rest are the other half of a split. It's 0
@@ -81,6 +80,15 @@ pub data Progress { verdicts: List<Verdict>, returned: List<Text> }
 // it, which now wait.
 pub type Withdrawal = repeated | was_waiting | was_suspect(List<Text>)
 
+// A group has two numbers in its life, and `groups` holds it under the one that it has now.
+// - As it forms, it takes the next turn. Groups are proposed in the order of their turns.
+// - When it's proposed, it takes its pool's number. A group from the queue is proposed as it forms.
+//
+// The two are the same until a withdrawal breaks up a group before its turn. That turn is skipped,
+// but pools are numbered with no gaps, so each later group moves down when it's proposed.
+//
+// So numbers below `proposed` are pools, which are out or reported. Those from there to `next_turn`
+// are free, and those from there to `formed` are turns, of suspects or else skipped.
 pub type Ledger {
   pub readonly limit: PoolLimit,
   // Whether a last suspect is tested alone before it's called bad.
@@ -93,22 +101,22 @@ pub type Ledger {
   pub readonly verdicts: List<Verdict> = [],
   pub readonly waiting: Size = 0,
   groups: Map<Int, Group> = Map(),
-  // Groups get their numbers as they form, and are proposed in that order. So those from
-  // `next_turn` up to `numbered` are the suspects that are still to be split or confirmed.
+  // How many pools have been proposed, which is the next pool's number.
   proposed: Size = 0,
+  // The turn of the next suspects to be split or confirmed, or `formed` if there are none.
   next_turn: Size = 0,
-  numbered: Size = 0,
-  // How many groups were broken up by a withdrawal before their turn. Each leaves a gap in the
-  // numbers, so a later group is renumbered when it's proposed.
+  // How many groups have formed, which is the next group's turn.
+  formed: Size = 0,
+  // How many of those were broken up before their turns.
   skipped: Size = 0,
 }
   claim @waiting == count_waiting(@statuses)
   claim every item in @withdrawn { not @statuses.has(item) }
 
   // Each number stands for something that's stored, so memory runs out before the numbers do.
-  claim @numbered == @groups.size + @tests.size + @skipped and @skipped <= @withdrawn.size
+  claim @formed == @groups.size + @tests.size + @skipped and @skipped <= @withdrawn.size
   claim every number in 0..@proposed { @groups.has(number) or @tests.has(number) }
-  claim is_first_turn(@groups, @proposed, @numbered, @next_turn)
+  claim is_first_turn(@groups, @proposed, @formed, @next_turn)
   claim every number, _ in @tests { 0 <= number < @proposed and not @groups.has(number) }
 
   claim every _, found in @tests { 1 <= found.items.size <= @limit }
@@ -123,7 +131,7 @@ pub type Ledger {
   claim every number, group in @groups { holds(@statuses, number, group.members) }
 
   claim every number, group in @groups {
-    0 <= number < @numbered
+    0 <= number < @formed
       and group.pool_size <= group.members.size <= @limit
       and if number < @proposed {
         group.pool_size >= 1
@@ -207,7 +215,7 @@ pub fn Ledger.withdraw(edit self, item: Str) -> Withdrawal fails Refusal {
       if number >= @proposed {
         _ = @groups.swap_remove(number)
         @skipped += 1
-        @next_turn = first_turn(@groups, @next_turn, @numbered)
+        @next_turn = first_turn(@groups, @next_turn, @formed)
       }
 
       :was_suspect(others)
@@ -235,7 +243,7 @@ pub fn Ledger.unreported_pools(self) -> List<Pool> {
 
 // Returns the oldest group that's known to hold a bad item and hasn't been split or confirmed yet.
 pub fn Ledger.next_suspects(self) -> [Text]? {
-  if @next_turn < @numbered { @groups[@next_turn].members[..] } else { none }
+  if @next_turn < @formed { @groups[@next_turn].members[..] } else { none }
 }
 
 // Proposes a pool of waiting items. Any suspects have to be proposed first.
@@ -252,7 +260,7 @@ pub fn Ledger.propose_waiting(edit self, items: [Text]) -> Pool {
   set_held(edit @statuses, items, number)
   @groups[number] = Group { members: items, pool_size: items.size, evidence: [] }
   @waiting -= items.size
-  @numbered += 1
+  @formed += 1
   @next_turn += 1
   @proposed += 1
   Pool { number, items }
@@ -273,6 +281,7 @@ pub fn Ledger.propose_suspects(edit self, size: Size) -> Pool {
         and (old @statuses).get(item) is some(:held(_, _)))
   }
 
+  // If an earlier turn was skipped, the group moves from its turn down to its pool's number.
   number = @proposed
   if @next_turn != number {
     moved = @groups.swap_remove(@next_turn) else panic("the next suspects have a group")
@@ -282,7 +291,7 @@ pub fn Ledger.propose_suspects(edit self, size: Size) -> Pool {
 
   @groups[number].pool_size = size
   @proposed += 1
-  @next_turn = first_turn(@groups, @next_turn + 1, @numbered)
+  @next_turn = first_turn(@groups, @next_turn + 1, @formed)
   Pool { number, items: @groups[number].members[..size] }
 }
 
@@ -442,13 +451,13 @@ fn Ledger.suspect(edit self, items: [Text], evidence: [Int]) -> List<Verdict> {
       and result[0].tests == evidence
       and only_sets(old @statuses, @statuses, items, :decided(old @verdicts.size))
   } else {
-    result.is_empty() and only_holds(old @statuses, @statuses, items, old @numbered)
+    result.is_empty() and only_holds(old @statuses, @statuses, items, old @formed)
   }
 
   claim @verdicts == old @verdicts + result
-  claim @numbered == old @numbered + if is_settled { 0 } else { 1 }
+  claim @formed == old @formed + if is_settled { 0 } else { 1 }
   claim @unsplit_count() == (old self).unsplit_count() + if is_settled { 0 } else { 1 }
-  claim is_settled or @groups[old @numbered].members == items
+  claim is_settled or @groups[old @formed].members == items
   claim every other: Int {
     other >= @proposed or @groups.get(other) == (old @groups).get(other)
   }
@@ -460,10 +469,10 @@ fn Ledger.suspect(edit self, items: [Text], evidence: [Int]) -> List<Verdict> {
     return [verdict]
   }
 
-  set_held(edit @statuses, items, @numbered)
-  @groups[@numbered] = Group { members: items, pool_size: 0, evidence }
+  set_held(edit @statuses, items, @formed)
+  @groups[@formed] = Group { members: items, pool_size: 0, evidence }
   @waiting -= items.size
-  @numbered += 1
+  @formed += 1
   []
 }
 

@@ -64,8 +64,8 @@ pub fn Ledger.restore(take record: Record, undecided: [Text]) -> Ledger? {
 
   Record { limit, confirms, verdicts, tests, groups, proposed, withdrawn, skipped } = take record
   waiting = statuses.count((_, status) => status is :waiting)
-  numbered = groups.size + tests.size + skipped
-  next_turn = first_turn(groups, proposed, numbered)
+  formed = groups.size + tests.size + skipped
+  next_turn = first_turn(groups, proposed, formed)
   Ledger {
     limit,
     confirms,
@@ -77,7 +77,7 @@ pub fn Ledger.restore(take record: Record, undecided: [Text]) -> Ledger? {
     groups,
     proposed,
     next_turn,
-    numbered,
+    formed,
     skipped,
   }
 }
@@ -89,18 +89,18 @@ fn Record.check_pools(self) -> Bool {
   // This keeps the search for the next turn short, whatever numbers a forgery gives its groups.
   if @skipped > @withdrawn.size { return false }
 
-  numbered = @groups.size + @tests.size + @skipped
+  formed = @groups.size + @tests.size + @skipped
   for number in 0..@proposed {
     if not @groups.has(number) and not @tests.has(number) { return false }
   }
 
   fewest_suspects = if @confirms { 1 } else { 2 }
-  @proposed <= numbered
+  @proposed <= formed
     and @tests.all((number, found) => {
       0 <= number < @proposed and not @groups.has(number) and 1 <= found.items.size <= @limit
     })
     and @groups.all((number, group) => {
-      0 <= number < numbered
+      0 <= number < formed
         and group.pool_size <= group.members.size <= @limit
         and if number < @proposed {
           group.pool_size >= 1
@@ -280,15 +280,15 @@ spec fn Record.no_suspect_is_in(self, passes: Map<Text, Int>) -> Bool {
 }
 
 spec fn Record.pools_are_valid(self) -> Bool {
-  numbered = @groups.size + @tests.size + @skipped
-  @proposed <= numbered
+  formed = @groups.size + @tests.size + @skipped
+  @proposed <= formed
     and @skipped <= @withdrawn.size
     and (every number in 0..@proposed { @groups.has(number) or @tests.has(number) })
     and (every number, found in @tests {
       0 <= number < @proposed and not @groups.has(number) and 1 <= found.items.size <= @limit
     })
     and every number, group in @groups {
-      0 <= number < numbered
+      0 <= number < formed
         and group.pool_size <= group.members.size <= @limit
         and if number < @proposed {
           group.pool_size >= 1
