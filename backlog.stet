@@ -184,6 +184,11 @@ pub fn Backlog.withdraw(edit self, item: Str) {
     other == item or @entries.get(other) == (old @entries).get(other)
   }
 
+  claim every class: Text {
+    @rates.tallies.get(class) == (old @rates.tallies).get(class)
+      or ((old self).ticket(item)?.class == class and (old @rates).has_early_verdicts(class))
+  }
+
   Entry { ticket, place } = @entries.swap_remove(item) else never
   @rates.withdraw(ticket.class, place)
   @queue.set_risk(ticket.class, @rates.of(ticket.class))
