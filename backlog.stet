@@ -131,13 +131,6 @@ pub fn Backlog.enqueue_all(edit self, items: [Text]) {
   }
 }
 
-pub fn Backlog.dequeue(edit self, item: Str) {
-  proved require @is_queued(item)
-  claim @queue.tickets == (old @queue.tickets).without(item)
-
-  @queue.remove(@entries[item].ticket)
-}
-
 pub fn Backlog.take_pool(edit self, limit: Int) -> List<Text> {
   require limit >= 1
 
@@ -175,10 +168,11 @@ pub fn Backlog.settle(edit self, verdicts: [Verdict]) {
   }
 }
 
-// Drops an item that isn't in the queue, and learns nothing from it.
-pub fn Backlog.withdraw(edit self, item: Str) {
-  proved require @entries.has(item) and not @is_queued(item)
-  claim identical(@queue.tickets, old @queue.tickets)
+// Drops an item, and learns nothing from it. Only proofs can ask the queue whether it has an item,
+// so the caller has to say.
+pub fn Backlog.withdraw(edit self, item: Str, is_queued: Bool) {
+  proved require @entries.has(item) and is_queued == @is_queued(item)
+  claim @queue.tickets == (old @queue.tickets).without(item)
   claim not @entries.has(item) and @entries.size == old @entries.size - 1
   claim every other: Text {
     other == item or @entries.get(other) == (old @entries).get(other)
@@ -190,6 +184,7 @@ pub fn Backlog.withdraw(edit self, item: Str) {
   }
 
   Entry { ticket, place } = @entries.swap_remove(item) else never
+  if is_queued { @queue.remove(ticket) }
   @rates.withdraw(ticket.class, place)
   @queue.set_risk(ticket.class, @rates.of(ticket.class))
 }

@@ -194,11 +194,9 @@ pub fn Ledger.withdraw(edit self, item: Str) -> Withdrawal fails Refusal {
 
   claim if succeeds { (old self).is_withdrawn_as(item, result) }
 
-  status = @statuses.get(item) else {
-    if @withdrawn.has(item) { return :repeated }
-    fail :unknown_item(item)
-  }
+  if @withdrawn.has(item) { return :repeated }
 
+  status = @statuses.get(item) else fail :unknown_item(item)
   withdrawal: Withdrawal = match status {
     :decided(_) => fail :already_decided(item)
     :waiting => :was_waiting

@@ -165,12 +165,13 @@ export fn Planner.withdraw(edit self, item: Str) fails Refusal {
   }
 
   match @ledger.withdraw(item) {
-    :repeated => return
-    :was_waiting => @backlog.dequeue(item)
-    :was_suspect(others) => @backlog.enqueue_all(others)
+    :repeated => {}
+    :was_waiting => @backlog.withdraw(item, is_queued: true)
+    :was_suspect(others) => {
+      @backlog.withdraw(item, is_queued: false)
+      @backlog.enqueue_all(others)
+    }
   }
-
-  @backlog.withdraw(item)
 }
 
 // Proposes a pool to test. Call it again before you report to test several at once, since pools
