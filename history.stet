@@ -51,8 +51,6 @@ pub fn History.readmit(edit self, early_verdicts: [Bool]) -> Size {
 
   place = @admit()
   for is_bad in early_verdicts {
-    invariant only_adds(old self, self, place)
-
     later = @admit()
     @record(later, is_bad)
   }

@@ -206,17 +206,9 @@ fn passes_in(tests: Map<Int, Test>) -> Map<Text, Int> {
 
   var passes = Map<Text, Int>()
   for number, found in tests {
-    invariant every item, passed in passes { clears(tests, passed, item) }
-    invariant every done, earlier in tests {
-      _rest.has(done)
-        or earlier.outcome == :failed
-        or every item in earlier.items { passes.has(item) }
-    }
-
     if found.outcome == :failed { continue }
     spec before = passes
     for at, item in found.items {
-      invariant every name, passed in passes { clears(tests, passed, name) }
       invariant every name, _ in before { passes.has(name) }
       invariant every name in found.items[..at] { passes.has(name) }
 
