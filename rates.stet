@@ -15,6 +15,7 @@ pub data EarlyVerdicts {
   counted: Map<Text, Tally> = Map(),
 }
 
+// Saves have the field under this name, so it can never change there.
 pub EarlyVerdicts is Bytes { behind_item as "verdicts_after" }
 
 pub type Rates {

@@ -21,6 +21,7 @@ pub data Save {
   early: EarlyVerdicts = EarlyVerdicts {},
 }
 
+// Saves have the field under this name, so it can never change there.
 pub Save is Bytes { early as "provisional" }
 
 pub fn Save.write(self) -> List<u8> {

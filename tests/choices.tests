@@ -153,19 +153,19 @@ fn Model.finish_test(edit self, pick: Int, has_failed: Bool) {
 // Counts a class's verdicts in the order that its items were submitted.
 fn Model.count(self, class: Str) -> Tally {
   var tally = @set_by_hand.get(class) else Tally {}
-  var is_ahead = false, has_provisional = false, passed = 0
+  var is_ahead = false, has_early_verdict = false, passed = 0
   items = List.filled_by(@classes.size, item => item).filter(item => @classes[item] == class)
   for at, item in items {
     if @awaited.has(item) {
       is_ahead = true
-      if not has_provisional { continue }
+      if not has_early_verdict { continue }
       passed += 1
       later = items[at..].filter_map(other => @verdicts.get(other))
       if later.size < 64 * passed and later.count(is_bad => is_bad) < 32 { break }
     }
 
     is_bad = @verdicts.get(item) else continue
-    has_provisional = is_ahead
+    has_early_verdict = is_ahead
     if tally.bad >= 32 { tally = Tally { good: tally.good / 2, bad: tally.bad / 2 } }
     if is_bad { tally.bad += 1 } else { tally.good += 1 }
   }
